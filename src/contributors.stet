@@ -1,0 +1,45 @@
+// The club's contributors. This module gives out each one's chosen byline, and nothing else.
+import unicode
+import ./sections { Field, Section }
+
+// Only this module can make one, so a piece can't be credited with any other text.
+pub type Byline { pub readonly text: Text }
+
+pub type Roster { bylines: Map<Text, Byline> = Map() }
+
+pub fn Roster.new() -> Roster { Roster {} }
+
+// Adds the contributor that a `[contributor ID]` section describes.
+pub fn Roster.add(edit self, id: Str, section: Section) {
+  // The byline is the one that was written as such. There's no falling back on a name.
+  claim if succeeds {
+    @bylines.get(id) is some(byline)
+      and any field in section.fields { field.key == "byline" and field.value == byline.text }
+  }
+
+  claim every other: Text {
+    if fails or other != id { @bylines.get(other) == (old @bylines).get(other) }
+  }
+
+  section.allow_only(["byline", "name", "contact"])
+  if id.has(',') {
+    fail section.problem("a contributor's id can't have a comma in it")
+  }
+
+  if @bylines.has(id) { fail section.problem("there's already a contributor '{id}'") }
+  chosen = section.optional("byline") else fail section.problem(
+    "'byline' is missing; ask what they'd like, or write 'byline: Anonymous'"
+  )
+  @bylines[id] = Byline { text: chosen.value }
+}
+
+// Returns the bylines for a field such as `by: sam, jo`.
+pub fn Roster.credit(self, by: Field) -> List<Byline> {
+  var credited = List<Byline>()
+  for typed in by.value.split(',') {
+    id = unicode.lower(unicode.trim(typed))
+    credited.push(@bylines.get(id) else fail by.problem("there's no [contributor {id}]"))
+  }
+
+  credited
+}
