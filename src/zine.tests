@@ -1,0 +1,68 @@
+const settings = "title: Crumbs\nsheet: A4\nflip: short edge\n"
+
+// Here a file holds its own name, with a slash for each line ending.
+fn parsed(source: Str) -> Zine {
+  parse(source, file => file.value.replace("/", "\r\n").replace("BELL", "\u{7}"))
+}
+
+test "a whole list, whose contributors may come after their pieces" {
+  zine = parsed("""
+    title: Crumbs
+    subtitle: Issue 7
+    sheet: letter
+    flip: Long-Edge
+    type-size: 12
+
+    [story]
+    title: Tram
+    by: sam
+    file: one/two
+    [spread picture]
+    title: Pride
+    caption: August
+    [filler poem]
+    file: three
+    [contributor sam]
+    byline: S.
+    """)
+  expect zine.cover == Cover { title: "Crumbs", subtitle: "Issue 7", back: none }
+  expect zine.printing == Printing { sheet: :letter, flip: :long_edge, points: 12 }
+  expect zine.pieces.map(piece => piece.role) == [:ordinary, :spread, :filler]
+  expect zine.pieces.map(piece => piece.body)
+    == [:story("one\ntwo"), :picture("August"), :poem("three")]
+  expect zine.pieces[0].bylines.map(byline => byline.text) == ["S."]
+}
+
+test "a bad or missing setting is refused" {
+  expect parsed("title: T\nsheet: A9\nflip: long edge") fails Problem { line: 2, .. }
+  expect parsed("title: T\nsheet: A4\nflip: over") fails Problem { line: 3, .. }
+  expect parsed("title: T\nsheet: A4") fails Problem { line: none, message: "'flip' is missing" }
+  expect parsed("{settings}type-size: {each("5", "25", "big")}") fails Problem { line: 4, .. }
+}
+
+test "a bad piece is refused" {
+  expect parsed("{settings}[{each("spread", "essay", "contributor")}]") fails Problem {
+    line: 4,
+    ..,
+  }
+
+  expect parsed("{settings}[poem]\nfile: a") fails Problem {
+    line: 4,
+    message: "'title' is missing",
+  }
+
+  expect parsed("{settings}[picture]\nfile: a") fails Problem { line: 5, .. }
+  expect parsed("{settings}[poem]\ntitle: T\nfile: /") fails Problem {
+    line: 6,
+    message: "/ is empty",
+  }
+
+  expect parsed("{settings}[poem]\ntitle: T\nfile: a/BELL") fails Problem {
+    message: "a/BELL, line 2: the control character U+0007 can't be printed",
+    ..,
+  }
+}
+
+test "fillers alone don't make a zine" {
+  expect parsed("{settings}[filler picture]") fails Problem { line: none, .. }
+}
