@@ -1,0 +1,57 @@
+import ./zine { Body, Role }
+
+// This is the smallest grid, of 15 columns and 9 rows.
+const small = paper.grid(:a5, 24)
+
+fn set(role: Role, body: Body) -> List<Page> {
+  piece_pages(Piece { line: 7, role, title: "T", bylines: [], body }, small)
+}
+
+fn texts(pages: [Page]) -> List<Text> {
+  pages.map(page => page.lines.map(line => line.text).join("/"))
+}
+
+test "a story's lines are joined and wrapped, and a poem's are kept" {
+  text = "one\ntwo three four five\n \n\u{a0}\n\tsix"
+  expect texts(set(:ordinary, :story(text))) == ["T//one two three/four five//six"]
+  expect texts(set(:ordinary, :poem(text))) == ["T//one/two three four/  five//    six"]
+}
+
+test "a stanza that just fits a page isn't split, even to keep it with its title" {
+  expect texts(set(:ordinary, :poem("1\n2\n3\n4\n5\n6\n7\n8\n9"))) == ["T", "1/2/3/4/5/6/7/8/9"]
+}
+
+test "a stanza is measured after its lines are wrapped" {
+  expect texts(set(:ordinary, :poem("1\n2\n3\n4\n\na\nthis line is too wide")))
+    == ["T//1/2/3/4", "a/this line is/  too wide"]
+}
+
+test "a picture takes the rows between its title and its caption" {
+  pages = set(:ordinary, :picture("August"))
+  expect texts(pages) == ["T////////August"]
+  expect pages[0].frame == Frame { first_row: 2, rows: 5, part: :whole }
+}
+
+test "a spread has both halves of a picture, or a picture space opposite a short text" {
+  expect set(:spread, :picture(none)).map(page => page.frame?.part) == [:left_half, :right_half]
+  expect set(:spread, :poem("a")).map(page => page.frame?.part) == [none, :whole]
+}
+
+test "what doesn't fit is refused, and never cut" {
+  expect set(:spread, :poem("a\n".repeat(17))) fails Problem {
+    line: 7,
+    message: "a spread has two pages, but this one needs 3",
+  }
+
+  expect set(:filler, :poem("a\n".repeat(8))) fails Problem {
+    line: 7,
+    message: "a filler has one page, but this one needs 2",
+  }
+
+  expect set(:ordinary, :picture("word ".repeat(10))) fails Problem { line: 7, .. }
+}
+
+test "an untitled filler starts at the top" {
+  filler = Piece { line: 7, role: :filler, title: none, bylines: [], body: :poem("a") }
+  expect texts(piece_pages(filler, small)) == ["a"]
+}
