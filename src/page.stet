@@ -1,8 +1,14 @@
 // A page that has been set, as rows of fixed-width text. It doesn't know its own number.
 
-pub type Style = plain | bold | italic
+// A banner is twice the usual size, so it also takes the row above it.
+pub table Style | scale: Int {
+  plain         | 1
+  bold          | 1
+  italic        | 1
+  banner        | 2
+}
 
-pub data Line { text: Text = "", style: Style = :plain }
+pub data Line { text: Text = "", style: Style = :plain, is_centred: Bool = false }
 
 // A space for a picture, which covers `rows` empty rows from `first_row`.
 pub data Frame { first_row: Int, rows: Int, part: Part }

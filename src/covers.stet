@@ -1,0 +1,31 @@
+// Sets the front and back covers.
+import unicode
+import ./page { Line, Page }
+import ./paper { Grid }
+import ./sections { Problem }
+import ./typeset { prose_lines }
+import ./zine { Cover }
+
+// The title is a banner if it can be one without breaking a word or running off the page.
+pub fn front(cover: Cover, grid: Grid) -> Page {
+  var subtitle = prose_lines(cover.subtitle else "", :plain, grid.columns)
+  if not subtitle.is_empty() { subtitle.insert(0, Line {}) }
+
+  columns = grid.columns / 2
+  banner = prose_lines(cover.title, :banner, columns).flat_map(line => [Line {}, line])
+  is_banner = banner.size + subtitle.size <= grid.rows
+    and cover.title.words().all(word => unicode.display_width(word) <= columns)
+  title = if is_banner { banner } else { prose_lines(cover.title, :bold, grid.columns) }
+  centred(title + subtitle, grid, "the title and subtitle don't fit on the front cover")
+}
+
+pub fn back(cover: Cover, grid: Grid) -> Page {
+  text = cover.back else return Page {}
+  centred(prose_lines(text, :plain, grid.columns), grid, "'back' doesn't fit on the back cover")
+}
+
+fn centred(lines: [Line], grid: Grid, if_too_long: Str) -> Page {
+  if lines.size > grid.rows { fail Problem { line: none, message: if_too_long } }
+  above = List.filled((grid.rows - lines.size) / 3, Line {})
+  Page { lines: above + lines.map(line => Line { ..line, is_centred: true }) }
+}
