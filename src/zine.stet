@@ -10,7 +10,7 @@ pub data Cover { title: Text, subtitle: Text?, back: Text? }
 pub data Printing { sheet: Sheet, flip: Flip, points: Points }
 
 // `line` is where the piece's heading is in the list. Only a filler may have no title.
-pub data Piece { line: Int?, role: Role, title: Text?, bylines: List<Byline>, body: Body }
+pub data Piece { line: Int, role: Role, title: Text?, bylines: List<Byline>, body: Body }
 pub type Role = ordinary | spread | filler
 pub type Body = story(Text) | poem(Text) | picture(caption: Text?)
 
@@ -100,7 +100,8 @@ fn parse_piece(
     :picture => :picture(section.optional("caption")?.value)
   }
 
-  Piece { line: section.line, role, title: title?.value, bylines, body }
+  line = section.line else panic("a section with a heading has a line")
+  Piece { line, role, title: title?.value, bylines, body }
 }
 
 fn load(file: Field, read_text: fn(Field) -> Text fails Problem) -> Text {
