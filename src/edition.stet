@@ -1,9 +1,32 @@
 // The files that make up one edition of the zine.
+import ./folding { Side }
 import ./magazine { Magazine }
 import ./reading
+import ./svg
+import ./zine { Printing }
 
 pub data File { name: Text, contents: Text }
 
-pub fn files(magazine: Magazine) -> List<File> {
-  [File { name: "reading-copy.txt", contents: reading.text(magazine) }]
+pub fn files(magazine: Magazine, printing: Printing) -> List<File> {
+  sides = folding.impose(magazine.sheets(), printing.flip)
+  var made: List<File> = [File { name: "reading-copy.txt", contents: reading.text(magazine) }]
+  for at, side in sides {
+    made.push(File {
+      name: side_name(sides, at),
+      contents: svg.draw(side, magazine, printing.sheet),
+    })
+  }
+
+  made
+}
+
+// The name starts with a serial number, so that sorting by name gives the printing order.
+fn side_name(sides: [Side], at: Int) -> Text {
+  serial = (at + 1).zero_pad(max("{sides.size}".size, 2))
+  "{serial}-sheet-{sides[at].sheet}-{sides[at].face.name}.svg"
+}
+
+test "the sheets' names sort into printing order" {
+  sides = folding.impose(each(1, 5, 50), :short_edge)
+  expect List.filled_by(sides.size, at => side_name(sides, at)).is_sorted()
 }

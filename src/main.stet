@@ -51,7 +51,9 @@ fn run(issue: Path, out: Path) {
   laid_out = magazine.lay_out(parsed) catch problem { fail Failure.bad_list(problem) }
   {
     io.make_folders(out)
-    for file in edition.files(laid_out) { io.save("{out}/{file.name}", file.contents) }
+    for file in edition.files(laid_out, parsed.printing) {
+      io.save("{out}/{file.name}", file.contents)
+    }
   } catch e {
     fail Failure.write_failed(e.unquoted())
   }

@@ -93,6 +93,14 @@ test "the reading copy has every page in order" with scenarios {
   })
 }
 
+test "a contribution can't add markup to a sheet" with scenarios {
+  with_issue(() => {
+    write_file("issue/poems/rain.txt", "</text> <3 & co")
+    expect run_command("issue out").exit_code == 0
+    expect written("02-sheet-1-back.svg").contains(">&lt;/text&gt; &lt;3 &amp; co</text>")
+  })
+}
+
 test "the summary tells of blank pages and spare fillers" with scenarios {
   with_issue(() => {
     write_file("issue/zine.txt", list + spread)
@@ -126,8 +134,9 @@ test "a missing list, and help" with scenarios {
 }
 
 fn make(source: Str, contribution: Str) -> Int {
-  laid_out = magazine.lay_out(zine.parse(source, _ => "{contribution}")) catch _ { return 0 }
-  edition.files(laid_out).size
+  parsed = zine.parse(source, _ => "{contribution}") catch _ { return 0 }
+  laid_out = magazine.lay_out(parsed) catch _ { return 0 }
+  edition.files(laid_out, parsed.printing).size
 }
 
 test "any text, anywhere in the list or a piece, is printed or refused" (at: u16, text: Text) {
