@@ -1,5 +1,6 @@
 // The files that make up one edition of the zine.
 import ./folding { Side }
+import ./instructions
 import ./magazine { Magazine }
 import ./reading
 import ./svg
@@ -9,12 +10,13 @@ pub data File { name: Text, contents: Text }
 
 pub fn files(magazine: Magazine, printing: Printing) -> List<File> {
   sides = folding.impose(magazine.sheets(), printing.flip)
-  var made: List<File> = [File { name: "reading-copy.txt", contents: reading.text(magazine) }]
+  names = List.filled_by(sides.size, at => side_name(sides, at))
+  var made: List<File> = [
+    File { name: "reading-copy.txt", contents: reading.text(magazine) },
+    File { name: "folding.txt", contents: instructions.text(magazine, printing, sides, names) },
+  ]
   for at, side in sides {
-    made.push(File {
-      name: side_name(sides, at),
-      contents: svg.draw(side, magazine, printing.sheet),
-    })
+    made.push(File { name: names[at], contents: svg.draw(side, magazine, printing.sheet) })
   }
 
   made
