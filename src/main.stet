@@ -2,10 +2,12 @@
 //
 // Reads the editor's list from ISSUE/zine.txt, and writes an edition of the zine to the folder OUT.
 import cli
+import error
 import io
 import system
 import ./edition
 import ./magazine { Magazine }
+import ./output
 import ./sections { Field, Problem }
 import ./zine
 
@@ -14,7 +16,7 @@ const list_name = "zine.txt"
 // Lays out a zine on sheets that are ready to print, fold and staple.
 data Options {
   issue: cli.File,  // the folder that holds zine.txt and the contributions
-  out: cli.File,    // the folder to write
+  out: cli.File,    // the folder to write, in place of any earlier edition
 }
 
 Options is cli.Cli { issue as "ISSUE", out as "OUT" }
@@ -49,13 +51,14 @@ fn run(issue: Path, out: Path) {
   }
 
   laid_out = magazine.lay_out(parsed) catch problem { fail Failure.bad_list(problem) }
-  {
-    io.make_folders(out)
-    for file in edition.files(laid_out, parsed.printing) {
-      io.save("{out}/{file.name}", file.contents)
-    }
-  } catch e {
-    fail Failure.write_failed(e.unquoted())
+  output.save(out, edition.files(laid_out, parsed.printing)) catch e {
+    fail Failure.write_failed(match e {
+      output.NotOurs(file) =>
+        "the output folder has {file.name}, which is new or has been changed; "
+          + "move it, or choose another folder"
+      io.Error(reason) => reason.unquoted()
+      error.Error(reason) => "{reason}"
+    })
   }
 
   Console.print(summary(laid_out))

@@ -1,6 +1,8 @@
 // These tests run the real main on a simulated machine.
 import tasks
-import server/scenarios { CommandResult, read_file, run_command, write_file }
+import server/scenarios {
+  CommandResult, check_all_or_nothing, check_concurrent, read_file, run_command, write_file,
+}
 
 // The pages have 15 columns and 9 rows.
 const list = """
@@ -177,9 +179,60 @@ test "a mistake is reported with its line, and nothing is written" with scenario
 
 test "a missing list, and help" with scenarios {
   with_issue(() => {
-    expect run_command("nowhere out")
-      == CommandResult { exit_code: 2, stderr: "zine: nowhere/zine.txt: no such file or folder\n" }
+    expect run_command("issue/poems out") == CommandResult {
+      exit_code: 2,
+      stderr: "zine: issue/poems/zine.txt: no such file or folder\n",
+    }
+
     expect run_command("--help").stdout.contains("ISSUE OUT")
+  })
+}
+
+// Leaves a two-sheet edition in out/, and a list that now makes one sheet.
+fn withdraw_a_spread() {
+  write_file("issue/zine.txt", list + spread)
+  expect run_command("issue out").exit_code == 0
+  write_file("issue/zine.txt", list)
+}
+
+test "a shorter edition leaves no sheet of the last one" with scenarios {
+  with_issue(() => {
+    withdraw_a_spread()
+    write_file("out/.DS_Store", "x")
+    expect run_command("issue out").exit_code == 0
+    expect read_file("out/03-sheet-2-front.svg") is none
+  })
+}
+
+test "a file that the editor added or changed is never lost" with scenarios {
+  with_issue(() => {
+    withdraw_a_spread()
+    name = each("notes.txt", "01-sheet-1-front.svg", "art/cover.png")
+    write_file("out/{name}", "mine")
+    result = run_command("issue out")
+    expect result.exit_code == 3 and result.stderr.contains("has {name.cut('/').0}, which")
+    expect written(name) == "mine"
+  })
+}
+
+test "the issue's own folder can't be the output" with scenarios {
+  with_issue(() => {
+    expect run_command("issue {each("issue", "issue/poems", "issue/zine.txt", ".")}").exit_code == 3
+    expect read_file("issue/zine.txt") == list and read_file("issue/poems/rain.txt") == rain
+  })
+}
+
+test "whatever fails, the output is the old edition or the new one" with scenarios {
+  with_issue(() => {
+    withdraw_a_spread()
+    check_all_or_nothing("issue out")
+  })
+}
+
+test "two runs at once act as if one ran after the other" with scenarios {
+  with_issue(() => {
+    withdraw_a_spread()
+    check_concurrent("issue out", "issue out", busy: ["busy"])
   })
 }
 
