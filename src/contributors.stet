@@ -1,11 +1,14 @@
 // The club's contributors. This module gives out each one's chosen byline, and nothing else.
+// Their private details are kept only to check that the zine doesn't print them.
 import unicode
-import ./sections { Field, Section }
+import ./phrases { Phrases }
+import ./sections { Field, Problem, Section }
 
 // Only this module can make one, so a piece can't be credited with any other text.
 pub type Byline { pub readonly text: Text }
 
-pub type Roster { bylines: Map<Text, Byline> = Map() }
+// A private detail's id is its line in the list.
+pub type Roster { bylines: Map<Text, Byline> = Map(), private_details: Phrases = Phrases.new() }
 
 pub fn Roster.new() -> Roster { Roster {} }
 
@@ -31,6 +34,20 @@ pub fn Roster.add(edit self, id: Str, section: Section) {
     "'byline' is missing; ask what they'd like, or write 'byline: Anonymous'"
   )
   @bylines[id] = Byline { text: chosen.value }
+
+  // What they've chosen to put in their byline isn't private.
+  for detail in section.all("name") + section.all("contact") {
+    if not phrases.contains(chosen.value, detail.value) {
+      @private_details.add(detail.value, detail.line)
+    }
+  }
+}
+
+// Refuses text that has anyone's private name or contact detail. The message doesn't repeat it.
+pub fn Roster.check_printable(self, text: Str, what: Str, line: Int?) {
+  if @private_details.find(text) is some(source) {
+    fail Problem { line, message: "{what} would print the private detail on line {source}" }
+  }
 }
 
 // Returns the bylines for a field such as `by: sam, jo`.

@@ -153,6 +153,38 @@ test "a contribution can't add markup to a sheet" with scenarios {
   })
 }
 
+fn all_written() -> List<Text> {
+  ["reading-copy.txt", "folding.txt", "01-sheet-1-front.svg", "02-sheet-1-back.svg"].map(
+    name => written(name)
+  )
+}
+
+test "no file depends on a contributor's id, name or contact, or on a file's name" with scenarios {
+  with_issue(() => {
+    expect run_command("issue out").exit_code == 0
+    before = all_written()
+    write_file("issue/poems/by-alex.txt", rain)
+    other =
+      list.replace("sam", "alex").replace("Samira Okafor", "Alex Wu").replace("rain.", "by-alex.")
+    write_file("issue/zine.txt", other)
+    expect run_command("issue out").exit_code == 0
+    expect all_written() == before
+  })
+}
+
+test "a signed piece is refused, and so is the list itself" with scenarios {
+  with_issue(() => {
+    write_file("issue/signed.txt", "{rain}\n- Samira Okafor")
+    write_file("issue/zine.txt", list.replace("poems/rain.txt", each("signed.txt", "zine.txt")))
+    expect run_command("issue out") == CommandResult {
+      exit_code: 1,
+      stderr: "zine: zine.txt:11: this text would print the private detail on line 7\n",
+    }
+
+    expect read_file("out/reading-copy.txt") is none
+  })
+}
+
 test "the summary tells of blank pages and spare fillers" with scenarios {
   with_issue(() => {
     write_file("issue/zine.txt", list + spread)

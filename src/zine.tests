@@ -66,3 +66,29 @@ test "a bad piece is refused" {
 test "fillers alone don't make a zine" {
   expect parsed("{settings}[filler picture]") fails Problem { line: none, .. }
 }
+
+test "a private detail is refused wherever it would be printed" {
+  detail = each("samira okafor", "07700900123")
+  printed = each(
+    "subtitle: for {detail}",
+    "back: {detail}",
+    "[picture]\ntitle: {detail}",
+    "[picture]\ntitle: T\ncaption: {detail}",
+    "[story]\ntitle: T\nfile: love,/{detail.replace(" ", "/")}",
+    "[filler poem]\nfile: {detail}",
+  )
+  rest =
+    "[picture]\ntitle: T\n[contributor s]\nbyline: S.\nname: Samira Okafor\ncontact: 07700 900123"
+  expect refusal("{settings}{printed}\n{rest}")?.contains("would print the private detail") == true
+}
+
+test "a name that's part of its owner's byline may be printed" {
+  source = "{settings}[picture]\ntitle: Jo Bell at Pride\n[contributor jo]\nname: Jo Bell\nbyline: "
+  expect refusal("{source}Dr Jo Bell") is none
+  expect refusal("{source}Jo") == "this title would print the private detail on line 7"
+}
+
+fn refusal(source: Str) -> Text? {
+  _ = parsed(source) catch problem { return problem.message }
+  none
+}
