@@ -31,3 +31,9 @@ expect_text print/reading-copy.txt 'It rains'
 
 expect_exit 2 "$PROGRAM" missing print
 expect_text err 'no such file or folder'
+
+# The README's example.
+expect_exit 0 "$PROGRAM" "$(dirname "$0")/../example" print
+expect_text out '12 pages on 3 sheets'
+expect_text print/folding.txt 'across pages 6 and 7'
+if grep -E 'Okafor|Whitlock|Marlowe|example\.org' print/*; then exit 1; fi
