@@ -25,14 +25,11 @@ pub fn verse(line: Str, columns: Columns) -> List<Text> {
 
 // Replaces each tab with spaces up to the next multiple of four columns.
 pub fn expand_tabs(line: Str) -> Text {
-  var expanded = "", is_first = true
+  var expanded = "", padding = 0
   for part in line.split('\t') {
-    if not is_first {
-      expanded.add(" ".repeat(4 - unicode.display_width(expanded) % 4))
-    }
-
+    expanded.add(" ".repeat(padding))
     expanded.add(part)
-    is_first = false
+    padding = 4 - unicode.display_width(part) % 4
   }
 
   expanded

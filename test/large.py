@@ -1,0 +1,28 @@
+#!/usr/bin/env python3
+"""Runs the built program on far more than could be stapled, and checks that nothing is lost."""
+import os
+import subprocess
+from pathlib import Path
+
+POEMS = 2000
+issue = Path("issue")
+issue.mkdir()
+(issue / "poem.txt").write_text("a line of verse\n" * 20 + "\n" + "another\n" * 30)
+(issue / "paragraph.txt").write_text("the quick brown vixen " * 250_000)
+(issue / "word.txt").write_text("Q" * 1_000_000)
+(issue / "tabs.txt").write_text("Z\t" * 200_000)
+
+listed = "title: Big\nsheet: A4\nflip: long edge\n"
+for n in range(POEMS):
+    listed += f"[contributor c{n}]\nbyline: B{n}\nname: Real Name {n}\n"
+    listed += f"[poem]\ntitle: Poem {n}\nby: c{n}\nfile: poem.txt\n"
+for kind, name in [("story", "paragraph"), ("story", "word"), ("poem", "tabs")]:
+    listed += f"[{kind}]\ntitle: Long\nfile: {name}.txt\n"
+(issue / "zine.txt").write_text(listed)
+
+subprocess.run([os.environ["PROGRAM"], issue, "out"], check=True, timeout=120)
+copy = Path("out/reading-copy.txt").read_text()
+sheets = "".join(path.read_text() for path in Path("out").glob("*.svg"))
+for text in (copy, sheets):
+    counts = [text.count(part) for part in ("a line of verse", "vixen", "Q", "Z", "Real Name")]
+    assert counts == [20 * POEMS, 250_000, 1_000_000, 200_000, 0], counts
