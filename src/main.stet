@@ -57,7 +57,7 @@ fn run(issue: Path, out: Path) {
         "the output folder has {file.name}, which is new or has been changed; "
           + "move it, or choose another folder"
       io.Error(reason) => reason.unquoted()
-      error.Error(reason) => "{reason}"
+      error.Error(reason) => "can't write {out}: {reason}"
     })
   }
 

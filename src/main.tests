@@ -254,6 +254,15 @@ test "the issue's own folder can't be the output" with scenarios {
   })
 }
 
+test "an output folder that can't be made is named" with scenarios {
+  with_issue(() => {
+    expect run_command("issue no/out") == CommandResult {
+      exit_code: 3,
+      stderr: "zine: can't write no/out: no such file or folder\n",
+    }
+  })
+}
+
 test "whatever fails, the output is the old edition or the new one" with scenarios {
   with_issue(() => {
     withdraw_a_spread()
