@@ -108,7 +108,7 @@ spec fn starts_well(runs: [Run], starts: [Int], pages_before: Int, at: Int) -> B
     }
 }
 
-spec fn is_printed_at(run: Run, first_page: Int, pages: [Page]) -> Bool {
+pub spec fn is_printed_at(run: Run, first_page: Int, pages: [Page]) -> Bool {
   1 <= first_page <= pages.size - run.pages.size + 1
     and every part in 0..run.pages.size { pages[first_page - 1 + part] == run.pages[part] }
 }

@@ -13,6 +13,15 @@ pub data Magazine { grid: Grid, pages: List<Page>, blank_pages: Int, unused_fill
 pub fn lay_out(zine: Zine) -> Magazine {
   claim if succeeds { result.pages.size >= 4 and result.pages.size % 4 == 0 }
 
+  // A spread always lands on facing pages.
+  claim if succeeds {
+    every piece in zine.pieces {
+      if piece.role == :spread {
+        are_facing(typeset.piece_pages(piece, result.grid), result.pages)
+      }
+    }
+  }
+
   grid = paper.grid(zine.printing.sheet, zine.printing.points)
   listed = zine.pieces.filter(piece => piece.role != :filler)
   fillers = zine.pieces.filter(piece => piece.role == :filler)
@@ -25,6 +34,21 @@ pub fn lay_out(zine: Zine) -> Magazine {
 
   front = [covers.front(zine.cover, grid)] + contents_pages(listed, runs, grid)
   book = binding.bind(front, runs, filler_pages, covers.back(zine.cover, grid))
+  prove every at in 0..listed.size {
+    if listed[at].role == :spread { are_facing(runs[at].pages, book.pages) }
+  } by {
+    prove runs[at].is_spread and runs[at].pages.size == 2
+    prove book.first_pages[at] % 2 == 0
+    prove binding.is_printed_at(runs[at], book.first_pages[at], book.pages)
+    prove book.pages[book.first_pages[at] - 1] == runs[at].pages[0]
+    prove book.pages[book.first_pages[at]] == runs[at].pages[1]
+  }
+
+  prove every at in 0..listed.size { runs[at].pages == typeset.piece_pages(listed[at], grid) }
+  prove every piece in zine.pieces {
+    if piece.role == :spread { listed.has(piece) }
+  }
+
   Magazine {
     grid,
     pages: book.pages,
@@ -62,4 +86,11 @@ pub fn Magazine.sheets(self) -> Int { @pages.size / folding.pages_per_sheet }
 // Covers and blank pages have no page number printed on them.
 pub fn Magazine.shows_number(self, number: Int) -> Bool {
   1 < number < @pages.size and @pages[number - 1] != Page {}
+}
+
+// With the front cover at index 0, a left-hand page has an odd index.
+spec fn are_facing(pair: [Page], pages: [Page]) -> Bool {
+  pair.size == 2 and any left in 0..pages.size - 1 {
+    left % 2 == 1 and pages[left] == pair[0] and pages[left + 1] == pair[1]
+  }
 }
