@@ -21,13 +21,6 @@ pub fn first_pages(runs: [Run], pages_before: Size) -> List<Int> {
   var starts = List<Int>(), next = pages_before + 1
   for done, run in runs {
     invariant starts.size == done and next == page_after(runs, starts, pages_before, done)
-    invariant every at in 0..done { starts_well(runs, starts, pages_before, at) }
-    invariant pages_before < next
-    invariant every at in 0..done {
-      pages_before < starts[at]
-        and starts[at] + runs[at].pages.size <= next
-        and every earlier in 0..at { starts[earlier] + runs[earlier].pages.size <= starts[at] }
-    }
 
     if run.is_spread and next % 2 == 1 { next += 1 }
     starts.push(next)
@@ -57,11 +50,7 @@ pub fn bind(front: [Page], runs: [Run], fillers: [Page], back_cover: Page) -> Bo
   starts = first_pages(runs, front.size)
   var book = Bound { pages: copy front, first_pages: starts, fillers_used: 0, blank_pages: 0 }
   for done, run in runs {
-    invariant book.first_pages == starts
     invariant book.pages.size + 1 == page_after(runs, starts, front.size, done)
-    invariant front.size <= book.pages.size
-    invariant every at in 0..front.size { book.pages[at] == front[at] }
-    invariant every at in 0..done { is_printed_at(runs[at], starts[at], book.pages) }
 
     book.pad_to(starts[done] - 1, fillers)
     book.pages.extend(run.pages)

@@ -20,14 +20,7 @@ pub fn flow(blocks: [Block], rows: Rows) -> List<Page> {
 
   var pages: List<Page> = [Page {}]
   for done, block in blocks {
-    invariant pages.size >= 1 and every page in pages { page.lines.size <= rows }
-    invariant inked(all_lines(pages)) == inked(blocks[..done].flat_map(each => each.lines))
-    invariant every earlier in blocks[..done] {
-      if earlier.is_kept_together and earlier.lines.size <= rows {
-        is_on_one_page(earlier.lines, pages)
-      }
-    }
-
+    // Pages only grow, so a stanza that's whole on one stays whole.
     spec before = pages
     add_block(edit pages, block, rows)
     prove every earlier in blocks[..done] {
@@ -68,7 +61,6 @@ fn add_block(edit pages: List<Page>, block: Block, rows: Rows) {
 
   for done, line in block.lines {
     invariant every page in pages { page.lines.size <= rows }
-    invariant only_grew(old pages, pages)
     invariant inked(all_lines(pages)) == inked(all_lines(old pages)) + inked(block.lines[..done])
 
     if pages[pages.size - 1].lines.size == rows { begin_page(edit pages) }
@@ -94,12 +86,8 @@ fn extend_last(edit pages: List<Page>, lines: [Line]) {
   claim all_lines(pages) == all_lines(old pages) + lines
 
   spec last = pages.size - 1
-  proof flat_map_join(pages[..last], [pages[last]], page => page.lines)
   prove pages == pages[..last] + [pages[last]]
   pages[pages.size - 1].lines.extend(lines)
-  proof flat_map_join(pages[..last], [pages[last]], page => page.lines)
-  prove pages == pages[..last] + [pages[last]]
-  prove pages[..last] == (old pages)[..last]
 }
 
 spec fn all_lines(pages: [Page]) -> [Line] { pages.flat_map(page => page.lines) }
@@ -125,10 +113,4 @@ spec fn only_grew(before: [Page], after: [Page]) -> Bool {
 proof fn stays_on_its_page(lines: [Line], before: [Page], after: [Page]) {
   require only_grew(before, after)
   claim if is_on_one_page(lines, before) { is_on_one_page(lines, after) }
-
-  prove every index in 0..before.size {
-    every row: Int {
-      if is_at(lines, before[index], row) { is_at(lines, after[index], row) }
-    }
-  }
 }

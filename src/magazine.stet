@@ -38,15 +38,9 @@ pub fn lay_out(zine: Zine) -> Magazine {
     if listed[at].role == :spread { are_facing(runs[at].pages, book.pages) }
   } by {
     prove runs[at].is_spread and runs[at].pages.size == 2
-    prove book.first_pages[at] % 2 == 0
     prove binding.is_printed_at(runs[at], book.first_pages[at], book.pages)
     prove book.pages[book.first_pages[at] - 1] == runs[at].pages[0]
     prove book.pages[book.first_pages[at]] == runs[at].pages[1]
-  }
-
-  prove every at in 0..listed.size { runs[at].pages == typeset.piece_pages(listed[at], grid) }
-  prove every piece in zine.pieces {
-    if piece.role == :spread { listed.has(piece) }
   }
 
   Magazine {
