@@ -16,3 +16,23 @@
 6. The contents list gives the page on which each piece really starts.
 7. The output folder holds one whole edition, with no sheet left from an earlier one, and none of
    my own files is overwritten.
+
+## Other rules
+- Page 1 is the front cover, the contents start on page 2, and the last page is the back cover.
+- Spare pages fall just before a spread, or just before the back cover. Fillers never add a sheet.
+- Covers and blank pages have no page number.
+- A stanza is measured after wrapping. If it fits on a page but not under its title, the title stays
+  on a page alone. A stanza that's taller than a page is split.
+- A line of verse that's too wide continues on indented lines. A word that's wider than the page is
+  broken with no hyphen. Tab stops in verse are four columns apart.
+- Several blank lines in a row count as one.
+- A text spread that fits on its left page gets a picture space on its right.
+- A spread or a filler that's too long, or a cover or a caption that doesn't fit, is refused.
+- An empty contribution is refused, and so are control characters and text-direction marks.
+- A zine needs at least one piece that isn't a filler. A piece with no `by` has no byline.
+- Private details are matched as whole words, ignoring case, accents, spacing and punctuation. One
+  that's part of its owner's byline isn't private. Bylines themselves aren't searched.
+- A `file` has to be inside the issue's folder, and can't be a link that leaves it.
+- OUT's parent has to exist, and OUT can't be a link or `.`.
+- A run replaces all of OUT. It refuses if a file there was added or edited, which it tells from the
+  checksums in OUT/.made-by-zine. A file manager's .DS_Store or Thumbs.db doesn't count.
