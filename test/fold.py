@@ -1,9 +1,11 @@
 #!/usr/bin/env python3
 """Prints the built program's SVG files on imaginary paper, then nests, folds and reads it.
 
-Each line of text is a point with a direction, moved in three dimensions. What a reader then sees on
-each page has to be what the reading copy says. Nothing here knows how pages are assigned to sheets.
+Each line of text and each edge of a frame is a pair of points, moved in three dimensions. What a
+reader then sees on each page has to be what the reading copy says, in the same row and column.
+Nothing here knows how pages are assigned to sheets.
 """
+import math
 import os
 import re
 import subprocess
@@ -16,17 +18,45 @@ MARGIN = 1200
 PAPER = {"A3": (420, 297), "A4": (297, 210), "A5": (210, 148), "Letter": (279.4, 215.9),
          "Legal": (355.6, 215.9), "Tabloid": (431.8, 279.4)}
 
-# The sheet's centre is at the origin, y points down the page and z toward the reader. `along` is
-# the sign of x in which the text runs, and `facing` the sign of z in which its ink faces.
-Ink = namedtuple("Ink", "text length x y z along facing")
+# The 14-point type is 0.6 em wide, on rows that are 1.3 em apart.
+EM = 14 * 2540 // 72
+COLUMN, ROW = math.ceil(0.6 * EM), int(1.3 * EM)
+
+# Ink runs from (x, y) to (end_x, end_y), and a ruled line has no text. The sheet's centre is at the
+# origin, y points down the page and z toward the reader. `facing` is the sign of z that it faces.
+Ink = namedtuple("Ink", "text size x y end_x end_y z facing")
 
 
 def turn_about_y(ink):
-    return ink._replace(x=-ink.x, z=-ink.z, along=-ink.along, facing=-ink.facing)
+    return ink._replace(x=-ink.x, end_x=-ink.end_x, z=-ink.z, facing=-ink.facing)
 
 
 def turn_about_x(ink):
-    return ink._replace(y=-ink.y, z=-ink.z, facing=-ink.facing)
+    return ink._replace(y=-ink.y, end_y=-ink.end_y, z=-ink.z, facing=-ink.facing)
+
+
+def corners(shape):
+    if shape.tag == SVG + "rect":
+        x, y, width, height = (int(shape.get(name)) for name in ("x", "y", "width", "height"))
+        return [(x, y), (x + width, y), (x + width, y + height), (x, y + height), (x, y)]
+
+    path = re.fullmatch(r"M(\d+) (\d+)((?: [HV]\d+)+)( Z)?", shape.get("d"))
+    points = [(int(path[1]), int(path[2]))]
+    for step in path[3].split():
+        x, y = points[-1]
+        points.append((int(step[1:]), y) if step[0] == "H" else (x, int(step[1:])))
+    return points + points[:1] * bool(path[4])
+
+
+def marks(shape):
+    if shape.tag == SVG + "text":
+        x, y, length = (int(shape.get(name)) for name in ("x", "y", "textLength"))
+        return [(shape.text, int(shape.get("font-size")), (x, y), (x + length, y))]
+
+    assert (shape.get("fill"), shape.get("stroke")) == ("none", "black"), shape.attrib
+    assert int(shape.get("stroke-width")) >= 10, "a copier would lose a finer line"
+    points = corners(shape)
+    return [(None, None, start, end) for start, end in zip(points, points[1:])]
 
 
 def read_side(path, paper):
@@ -34,13 +64,18 @@ def read_side(path, paper):
     assert tuple(float(root.get(side).removesuffix("mm")) for side in ("width", "height")) == paper
     width, height = (round(100 * side) for side in paper)
     assert root.get("viewBox") == f"0 0 {width} {height}"
+    assert root.get("{http://www.w3.org/XML/1998/namespace}space") == "preserve"
+    assert [child.tag.removeprefix(SVG) for child in root] == ["rect", "g", "g"]
     for group in root.iter(SVG + "g"):
         move = re.fullmatch(r"translate\((\d+) (\d+)\)( rotate\(180\))?", group.get("transform"))
         along = -1 if move[3] else 1
-        for text in group.iter(SVG + "text"):
-            x = int(move[1]) + along * int(text.get("x")) - width / 2
-            y = int(move[2]) + along * int(text.get("y")) - height / 2
-            yield Ink(text.text, int(text.get("textLength")), x, y, 0, along, 1)
+
+        def on_sheet(x, y):
+            return int(move[1]) + along * x - width / 2, int(move[2]) + along * y - height / 2
+
+        for shape in group:
+            for text, size, start, end in marks(shape):
+                yield Ink(text, size, *on_sheet(*start), *on_sheet(*end), 0, 1)
 
 
 def folded_pages(files, paper, flip):
@@ -51,7 +86,7 @@ def folded_pages(files, paper, flip):
         for ink in [*read_side(front, paper), *map(turn_over, read_side(back, paper))]:
             # Sheet 1 is on top of the pile. The left half of the pile is folded round behind.
             ink = ink._replace(z=len(files) // 2 - sheet - 0.5)
-            booklet.append(ink if ink.x > 0 else turn_about_y(ink))
+            booklet.append(ink if ink.x + ink.end_x > 0 else turn_about_y(ink))
 
     for leaf in range(len(files)):
         inks = [ink for ink in booklet if ink.z == len(files) // 2 - leaf - 0.5]
@@ -59,37 +94,131 @@ def folded_pages(files, paper, flip):
         yield [turn_about_y(ink) for ink in inks if ink.facing < 0]
 
 
-def reading_copy(path):
-    for page in re.split(r"^=+ page \d+ =+$", path.read_text(), flags=re.M)[1:]:
-        yield [line.strip() for line in page.splitlines() if re.sub(r"[-+| ]|picture", "", line)]
+def is_frame_row(row):
+    return re.fullmatch(r"[-+| ]*(picture)?[-+| ]*", row) and row.strip()
+
+
+class Page:
+    """A page as the reader sees it, beside its rows in the reading copy. The fold is at x = 0."""
+
+    def __init__(self, number, inks, rows, columns, paper):
+        self.number, self.rows, self.columns = number, rows, columns
+        self.texts = sorted((ink for ink in inks if ink.text), key=lambda ink: ink.y)
+        self.edges = {frozenset([(ink.x, ink.y), (ink.end_x, ink.end_y)])
+                      for ink in inks if not ink.text}
+        self.width, self.half_height = (round(50 * side) for side in paper)
+        self.edge = 0 if number % 2 else -self.width
+        self.left = self.edge + (self.width - columns * COLUMN) // 2
+        self.top = MARGIN - self.half_height
+
+    def row_of(self, ink):
+        return int((ink.y - self.top) // ROW)
+
+    def typed(self, ink):
+        indent, rest = divmod(ink.x - self.left, COLUMN)
+        assert rest == 0 and ink.end_x - ink.x == len(ink.text) * COLUMN and ink.size == EM, ink
+        return " " * int(indent) + ink.text
+
+    def lines(self):
+        return {at: row for at, row in enumerate(self.rows) if row and not is_frame_row(row)}
+
+    def check_margins(self):
+        for ink in self.texts:
+            assert ink.x < ink.end_x, (self.number, "is upside down")
+            assert self.edge + MARGIN <= ink.x and ink.end_x <= self.edge + self.width - MARGIN, ink
+            assert self.top <= ink.y - ink.size and ink.y <= self.half_height - MARGIN, ink
+
+    def check_cover(self):
+        seen = {self.row_of(ink): ink.text for ink in self.texts}
+        assert seen == {at: row.strip() for at, row in self.lines().items()} != {}, seen
+        for ink in self.texts:
+            assert abs(ink.x + ink.end_x - 2 * self.edge - self.width) <= 2, (ink, "is off centre")
+        assert len(self.edges) == (4 if self.number == 1 else 0), "only the front has a border"
+
+    def check_text(self):
+        seen = [(self.row_of(ink), self.typed(ink)) for ink in self.texts]
+        expected = list(self.lines().items())
+        if self.rows:
+            # The number is on the lowest row, in the corner that's away from the fold.
+            digits = str(self.number).rjust(self.columns * (self.number % 2))
+            expected.append((-2 * self.top // ROW - 1, digits))
+            assert len(self.rows) < expected[-1][0], (self.number, "runs into its number")
+        assert seen == expected, (self.number, seen, expected)
+
+    def check_frame(self):
+        """Returns the sides on which the page's frame is closed, or None if it has no frame."""
+        framed = [at for at, row in enumerate(self.rows) if is_frame_row(row)]
+        if not framed:
+            assert not self.edges, (self.number, "has a stray frame")
+            return None
+
+        rule = self.rows[framed[0]]
+        closed = (rule.startswith("+"), rule.endswith("+"))
+        top, bottom = self.top + framed[0] * ROW, self.top + (framed[-1] + 1) * ROW
+        left = self.left if closed[0] else 0
+        right = self.left + self.columns * COLUMN if closed[1] else 0
+        expected = {frozenset([(left, y), (right, y)]) for y in (top, bottom)}
+        expected |= {frozenset([(x, top), (x, bottom)]) for x in (left, right) if x != 0}
+        assert self.edges == expected, (self.number, self.edges, expected)
+        return closed
+
+    def heights_at_fold(self):
+        return sorted(y for edge in self.edges for x, y in edge if x == 0)
+
+
+def read_booklet(out, paper, flip):
+    folded = list(folded_pages(sorted(out.glob("*.svg")), paper, flip))
+    parts = re.split(r"^(=+ page \d+ =+)$", (out / "reading-copy.txt").read_text(), flags=re.M)
+    copies = [part.rstrip().splitlines()[2:] for part in parts[2::2]]
+    assert len(folded) == len(copies) >= 4, out
+    return [Page(number, inks, rows, len(parts[1]), paper)
+            for number, (inks, rows) in enumerate(zip(folded, copies), 1)]
+
+
+def write_issue(issue, sheet, flip, poems):
+    """Returns the indented lines that have to be printed, and the frames in order."""
+    issue.mkdir(exist_ok=True)
+    listed = f"title: Crumbs\nback: Bye\nsheet: {sheet}\nflip: {flip}\ntype-size: 14\n"
+    verses, frames = [], []
+    for poem in range(poems):
+        lines = (f"poem {poem} line {line} " * (line % 5) for line in range(2 + 7 * poem))
+        indented = [" " * depth + f"verse  {poem}" for depth in (1, 2, 7, 0)]
+        (issue / f"{poem}.txt").write_text("\n".join([*lines, *indented, "\tverse tab"]))
+        verses += [*indented, "    verse tab"]
+        listed += f"[poem]\ntitle: Poem {poem}\nfile: {poem}.txt\n"
+        if poem % 3 == 2:
+            listed += f"[spread picture]\ntitle: Spread {poem}\ncaption: <Pride> & joy\n"
+            frames += [(True, False), (False, True)]
+        if poem % 4 == 3:
+            (issue / "short.txt").write_text("Opposite a space")
+            listed += "[picture]\ntitle: Urn\n[spread poem]\ntitle: Short\nfile: short.txt\n"
+            frames += [(True, True)] * 2
+    (issue / "zine.txt").write_text(listed)
+    return verses, frames
 
 
 def check(sheet, flip, poems):
     issue, out = Path("issue"), Path(f"{sheet}-{flip}-{poems}")
-    issue.mkdir(exist_ok=True)
-    listed = f"title: Crumbs\nback: Bye\nsheet: {sheet}\nflip: {flip}\ntype-size: 14\n"
-    for poem in range(poems):
-        lines = (f"poem {poem} line {line} " * (line % 5) for line in range(2 + 7 * poem))
-        (issue / f"{poem}.txt").write_text("\n".join(lines))
-        listed += f"[poem]\ntitle: Poem {poem}\nfile: {poem}.txt\n"
-        if poem % 3 == 2:
-            listed += f"[spread picture]\ntitle: Spread {poem}\ncaption: <Pride> & joy\n"
-    (issue / "zine.txt").write_text(listed)
+    print("checking", out)
+    verses, frames = write_issue(issue, sheet, flip, poems)
     subprocess.run([os.environ["PROGRAM"], issue, out], check=True, stdout=subprocess.DEVNULL)
 
-    width, height = (50 * side for side in PAPER[sheet])
-    pages = list(folded_pages(sorted(out.glob("*.svg")), PAPER[sheet], flip))
-    expected = list(reading_copy(out / "reading-copy.txt"))
-    assert len(pages) == len(expected) >= 4, out
-    for number, (inks, lines) in enumerate(zip(pages, expected), 1):
-        seen = [ink.text for ink in sorted(inks, key=lambda ink: ink.y)]
-        assert seen == lines + [str(number)] * (1 < number < len(pages)) or seen == lines == [], \
-            (out, number, seen, lines)
-        edge = 0 if number % 2 else -width
-        for ink in inks:
-            assert ink.along == 1, (out, number, "is upside down")
-            assert edge + MARGIN <= ink.x and ink.x + ink.length <= edge + width - MARGIN, (out, ink)
-            assert abs(ink.y) <= height - MARGIN, (out, ink)
+    pages = read_booklet(out, PAPER[sheet], flip)
+    front, *inside, back = pages
+    for page in pages:
+        page.check_margins()
+    front.check_cover()
+    back.check_cover()
+    for page in inside:
+        page.check_text()
+
+    # The reading copy could have lost an indent or a frame too, so these come from the issue.
+    assert [page.typed(ink) for page in inside for ink in page.texts if "verse" in ink.text] == verses
+    assert [closed for page in inside if (closed := page.check_frame())] == frames
+
+    # The halves of a frame meet at the fold.
+    for left, right in zip(inside[::2], inside[1::2]):
+        assert left.heights_at_fold() == right.heights_at_fold(), (left.number, right.number)
 
 
 for sheet in PAPER:
