@@ -1,5 +1,8 @@
 import unicode
+import ./contributors { Roster }
+import ./page { Line, Style }
 import ./paper { Points, Sheet }
+import ./sections { Field }
 import ./zine { Body, Cover, Printing, Role }
 
 type Count = Int where 1 <= it <= 12
@@ -122,4 +125,125 @@ test "fillers that aren't needed are reported" {
   magazine = laid_out(pieces([:picture, :picture, :filler, :filler, :filler, :filler]), :a4, 10)
   expect magazine.sheets() == 2 and magazine.blank_pages == 0
   expect magazine.unused_fillers.map(filler => filler.title) == ["T5"]
+}
+
+// The drafts above are all different, so that each can be searched for. These may repeat a title, a
+// stanza or a whole piece, and so the zine is read as a reader would, from its contents list.
+table Title | text: Str {
+  short     | "Rain"
+  wrapped   | "The last tram to Bury"
+  one_word  | "Llanfairpwllgwyngyll"
+  numbered  | "Issue 7"
+  wide      | "雨の 運河通り"
+}
+
+table Credit | ids: Str? | printed: Str {
+  nobody     | none      | ""
+  sam        | "sam"     | "Sam Tempest"
+  jo         | "jo"      | "j."
+  both       | "jo, sam" | "j. & Sam Tempest"
+}
+
+type Height = Int where 1 <= it <= 9
+type Heights = List<Height> where 1 <= it.size <= 5
+type Work = refrains(Heights) | picture | spread_picture | spread_poem
+data Offer { title: Title, credit: Credit, work: Work }
+type Offers = List<Offer> where 1 <= it.size <= 12
+
+fn Offer.stanzas(self) -> List<List<Text>> {
+  heights: List<Height> = match @work {
+    :refrains(heights) => heights
+    :spread_poem => [3, 3]
+    :picture | :spread_picture => []
+  }
+
+  heights.map(height => List.filled_by(height, at => "{" ".repeat(at % 3)}la {at}"))
+}
+
+fn Offer.is_spread(self) -> Bool { @work is :spread_picture | :spread_poem }
+
+fn Offer.piece(self) -> Piece {
+  var roster = Roster.new()
+  people = sections.parse("[sam]\nbyline: Sam Tempest\nname: Samira Okafor\n[jo]\nbyline: j.")
+  for section in people[1..] { roster.add(section.heading[0], section) }
+
+  verse = @stanzas().map(lines => lines.join("\n")).join("\n\n")
+  Piece {
+    line: 1,
+    role: if @is_spread() { :spread } else { :ordinary },
+    title: @title.text,
+    bylines: if @credit.ids is some(ids) {
+      roster.credit(Field { key: "by", value: ids, line: 1 })
+    } else {
+      []
+    },
+    body: if verse.is_empty() { :picture(none) } else { :poem(verse) },
+  }
+}
+
+fn unspaced(text: Str) -> Text { text.replace(" ", "") }
+
+// Returns the groups of rows that have a gap or a page break between them.
+fn clusters(pages: [Page]) -> List<List<Line>> {
+  pages
+    .flat_map(page => page.lines.split_where(line => line.text == "").map(lines => copy lines))
+    .filter(lines => not lines.is_empty())
+}
+
+fn styled(lines: [Line], style: Style) -> Text {
+  unspaced(lines.filter(line => line.style == style).map(line => line.text).join(""))
+}
+
+fn check_offers(offers: [Offer], sheet: Sheet, points: Points) {
+  magazine = laid_out(offers.map(offer => offer.piece()), sheet, points)
+  inside = magazine.pages[1..magazine.pages.size - 1]
+  expect inside
+    .flat_map(page => page.lines)
+    .all(line => unicode.display_width(line.text) <= magazine.grid.columns)
+
+  entries = clusters(inside)[1..offers.size + 1]
+  starts = entries.map(entry => {
+    last = entry.last_where(line => line.style == :plain) else panic("the entry has no title")
+    last.text.words().last()?.to_int() else panic("the entry has no page number")
+  }) + [magazine.pages.size]
+
+  expect clusters(magazine.pages[1..starts[0] - 1]).size == 1 + offers.size
+
+  for at, offer in offers {
+    title = unspaced(offer.title.text)
+    credit = unspaced(offer.credit.printed)
+    expect styled(entries[at], :plain).replace(".", "") == "{title}{starts[at]}"
+    expect styled(entries[at], :italic) == credit
+
+    // From its own page to the next piece's, there's its heading, its stanzas and nothing else.
+    pages = magazine.pages[starts[at] - 1..starts[at + 1] - 1]
+    found = clusters(pages)
+    expect pages[0].lines.starts_with(found[0])
+    expect (styled(found[0], :bold), styled(found[0], :italic), styled(found[0], :plain))
+      == (title, credit, "")
+    expect found[1..].map(lines => lines.map(line => line.text)) == offer.stanzas()
+    if offer.is_spread() { expect starts[at] % 2 == 0 }
+    if offer.work == :spread_picture {
+      expect pages[..2].map(page => page.frame?.part) == [:left_half, :right_half]
+    }
+  }
+}
+
+test "the contents lead to each piece and its bylines, on any paper" (
+  offers: Offers,
+  sheet: Sheet,
+  points: Points,
+) {
+  check_offers(offers, sheet, points)
+}
+
+test "the contents lead to each piece and its bylines, on the smallest page" (offers: Offers) {
+  check_offers(offers, :a5, 24)
+}
+
+test "equal spreads and refrains are each placed well, as the contents list rewraps" {
+  spread = Offer { title: :wrapped, credit: :both, work: :spread_picture }
+  poem = Offer { title: :one_word, credit: :sam, work: :refrains([4, 4, 4, 9, 4]) }
+  count = each(1..40)
+  check_offers(List.filled_by(count, at => if at % 2 == 0 { spread } else { poem }), :a5, 24)
 }
