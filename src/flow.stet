@@ -11,22 +11,47 @@ pub fn flow(blocks: [Block], rows: Rows) -> List<Page> {
   claim every page in result { page.lines.size <= rows }
 
   // Apart from empty rows, the pages hold just the blocks' lines, in order.
-  claim inked(all_lines(result)) == inked(blocks.flat_map(block => block.lines))
+  claim inked(all_lines(result)) == inked(block_lines(blocks))
 
-  // A stanza that fits on one page is never split.
-  claim every block in blocks {
-    if block.is_kept_together and block.lines.size <= rows { is_on_one_page(block.lines, result) }
+  // A stanza that fits on one page is never split, however often it's repeated.
+  claim every at, block in blocks {
+    if block.is_kept_together and block.lines.size <= rows {
+      is_whole_after(inked(block_lines(blocks[..at])), block.lines, result)
+    }
+  }
+
+  // The first block begins on the first page.
+  claim if blocks.first() is some(first) and first.lines.size >= 1 {
+    result[0].lines.first() == first.lines[0]
   }
 
   var pages: List<Page> = [Page {}]
   for done, block in blocks {
+    invariant pages.size >= 1 and every page in pages { page.lines.size <= rows }
+    invariant inked(all_lines(pages)) == inked(block_lines(blocks[..done]))
+    invariant every at in 0..done {
+      if blocks[at].is_kept_together and blocks[at].lines.size <= rows {
+        is_whole_after(inked(block_lines(blocks[..at])), blocks[at].lines, pages)
+      }
+    }
+
+    invariant if done == 0 {
+      pages == [Page {}]
+    } else if blocks[0].lines.size >= 1 {
+      pages[0].lines.first() == blocks[0].lines[0]
+    } else {
+      true
+    }
+
     // Pages only grow, so a stanza that's whole on one stays whole.
     spec before = pages
     add_block(edit pages, block, rows)
-    prove every earlier in blocks[..done] {
-      if is_on_one_page(earlier.lines, before) { is_on_one_page(earlier.lines, pages) }
+    prove every at in 0..done {
+      if is_whole_after(inked(block_lines(blocks[..at])), blocks[at].lines, before) {
+        is_whole_after(inked(block_lines(blocks[..at])), blocks[at].lines, pages)
+      }
     } by {
-      stays_on_its_page(earlier.lines, before, pages)
+      stays_whole(inked(block_lines(blocks[..at])), blocks[at].lines, before, pages)
     }
   }
 
@@ -39,7 +64,11 @@ fn add_block(edit pages: List<Page>, block: Block, rows: Rows) {
   claim only_grew(old pages, pages)
   claim inked(all_lines(pages)) == inked(all_lines(old pages)) + inked(block.lines)
   claim if block.is_kept_together and block.lines.size <= rows {
-    is_on_one_page(block.lines, pages)
+    is_whole_after(inked(all_lines(old pages)), block.lines, pages)
+  }
+
+  claim if old pages == [Page {}] and block.lines.size >= 1 {
+    pages[0].lines.first() == block.lines[0]
   }
 
   used = pages[pages.size - 1].lines.size
@@ -55,12 +84,27 @@ fn add_block(edit pages: List<Page>, block: Block, rows: Rows) {
   room = rows - pages[pages.size - 1].lines.size
   if block.lines.size <= room {
     extend_last(edit pages, block.lines)
-    prove is_at(block.lines, pages[pages.size - 1], opened[opened.size - 1].lines.size)
+    spec last = opened.size - 1
+    prove opened == opened[..last] + [opened[last]]
+    prove pages[..last] == opened[..last]
+    prove pages[last].lines[..opened[last].lines.size] == opened[last].lines
+    prove comes_after(
+      inked(all_lines(old pages)),
+      block.lines,
+      pages,
+      last,
+      opened[last].lines.size,
+    )
     return
   }
 
   for done, line in block.lines {
     invariant every page in pages { page.lines.size <= rows }
+    invariant only_grew(old pages, pages)
+    invariant if old pages == [Page {}] {
+      if done == 0 { pages == [Page {}] } else { pages[0].lines.first() == block.lines[0] }
+    }
+
     invariant inked(all_lines(pages)) == inked(all_lines(old pages)) + inked(block.lines[..done])
 
     if pages[pages.size - 1].lines.size == rows { begin_page(edit pages) }
@@ -90,27 +134,51 @@ fn extend_last(edit pages: List<Page>, lines: [Line]) {
   pages[pages.size - 1].lines.extend(lines)
 }
 
-spec fn all_lines(pages: [Page]) -> [Line] { pages.flat_map(page => page.lines) }
+pub spec fn all_lines(pages: [Page]) -> [Line] { pages.flat_map(page => page.lines) }
 
-spec fn inked(lines: [Line]) -> [Line] { lines.filter(line => line.text != "") }
+pub spec fn block_lines(blocks: [Block]) -> [Line] { blocks.flat_map(block => block.lines) }
+
+pub spec fn inked(lines: [Line]) -> [Line] { lines.filter(line => line.text != "") }
+
+// The lines are together on one page, and just the `earlier` lines are printed ahead of them. That
+// tells one time that a refrain is sung from another.
+pub spec fn is_whole_after(earlier: [Line], lines: [Line], pages: [Page]) -> Bool {
+  any index in 0..pages.size {
+    any row: Int { comes_after(earlier, lines, pages, index, row) }
+  }
+}
+
+spec fn comes_after(earlier: [Line], lines: [Line], pages: [Page], index: Int, row: Int) -> Bool {
+  0 <= index < pages.size
+    and is_at(lines, pages[index], row)
+    and inked(all_lines(pages[..index]) + pages[index].lines[..row]) == earlier
+}
 
 spec fn is_at(lines: [Line], page: Page, row: Int) -> Bool {
   0 <= row <= page.lines.size - lines.size
     and every at in 0..lines.size { page.lines[row + at] == lines[at] }
 }
 
-spec fn is_on_one_page(lines: [Line], pages: [Page]) -> Bool {
-  any index in 0..pages.size {
-    any row: Int { is_at(lines, pages[index], row) }
-  }
-}
-
+// Lines have only been added to the last page, or to new ones.
 spec fn only_grew(before: [Page], after: [Page]) -> Bool {
-  before.size <= after.size
-    and every index in 0..before.size { is_at(before[index].lines, after[index], 0) }
+  last = before.size - 1
+  0 <= last < after.size
+    and (every index in 0..last { after[index] == before[index] })
+    and is_at(before[last].lines, after[last], 0)
 }
 
-proof fn stays_on_its_page(lines: [Line], before: [Page], after: [Page]) {
+proof fn stays_whole(earlier: [Line], lines: [Line], before: [Page], after: [Page]) {
   require only_grew(before, after)
-  claim if is_on_one_page(lines, before) { is_on_one_page(lines, after) }
+  claim if is_whole_after(earlier, lines, before) { is_whole_after(earlier, lines, after) }
+
+  prove every index in 0..before.size {
+    every row: Int {
+      if comes_after(earlier, lines, before, index, row) {
+        comes_after(earlier, lines, after, index, row)
+      }
+    }
+  } by {
+    prove after[..index] == before[..index]
+    prove after[index].lines[..row] == before[index].lines[..row]
+  }
 }
