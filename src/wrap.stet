@@ -8,14 +8,24 @@ const hanging_indent = 2
 
 // Wraps running text. Any run of spaces or line breaks in it counts as one space.
 pub fn prose(text: Str, columns: Columns) -> List<Text> {
+  claim all_letters(result) == letters(text)
+
+  proof words_have_all_letters(text)
+  proof joining_keeps_letters(text.word_list(), " ")
   break_lines(text.words().list().join(" "), columns, 0, 0)
 }
 
 // Keeps a line of verse as it was typed. One that's too wide continues on indented lines.
 pub fn verse(line: Str, columns: Columns) -> List<Text> {
   require columns >= 6
+  claim all_letters(result) == letters(line)
+  claim if unicode.display_width(line.trim_end()) <= columns {
+    result.size == 1 and result[0] == line.trim_end()
+  }
 
   typed = line.trim_end()
+  proof trimming_keeps_letters(line)
+  proof trimming_keeps_letters(typed)
   if unicode.display_width(typed) <= columns { return [typed] }
 
   words = typed.trim_start()
@@ -25,8 +35,15 @@ pub fn verse(line: Str, columns: Columns) -> List<Text> {
 
 // Replaces each tab with spaces up to the next multiple of four columns.
 pub fn expand_tabs(line: Str) -> Text {
+  claim letters(result) == letters(line)
+
+  proof parts_rejoin(line, line.parts('\t'), "\t")
+  proof joining_keeps_letters(line.parts('\t'), "\t")
   var expanded = "", padding = 0
   for part in line.split('\t') {
+    invariant letters(expanded) + _rest.remaining().flat_map(each => letters(each)) == letters(line)
+
+    proof spaces_have_no_letters(" ".repeat(padding))
     expanded.add(" ".repeat(padding))
     expanded.add(part)
     padding = 4 - unicode.display_width(part) % 4
@@ -36,12 +53,21 @@ pub fn expand_tabs(line: Str) -> Text {
 }
 
 fn break_lines(text: Str, columns: Int, first_indent: Int, later_indent: Int) -> List<Text> {
+  claim all_letters(result) == letters(text)
+
   var lines = List<Text>(), rest = text
   while not rest.is_empty() {
+    invariant all_letters(lines) + letters(rest) == letters(text)
+
     indent = if lines.is_empty() { first_indent } else { later_indent }
     end = line_end(rest, columns - indent)
-    lines.push(" ".repeat(indent) + rest[..end].trim_end())
-    rest = rest[end..].trim_start()
+    (line, after) = (rest[..end], rest[end..])
+    prove rest == line + after
+    proof spaces_have_no_letters(" ".repeat(indent))
+    proof trimming_keeps_letters(line)
+    proof trimming_keeps_letters(after)
+    lines.push(" ".repeat(indent) + line.trim_end())
+    rest = after.trim_start()
   }
 
   lines
@@ -67,4 +93,51 @@ fn line_end(text: Str, columns: Columns) -> Int {
 fn first_char_size(text: Str) -> Int {
   (_, size) = text.decode_char(0) else panic("the text isn't empty")
   size
+}
+
+// All of the text but its spaces, tabs and line breaks, which wrapping may change.
+pub spec fn letters(text: [u8]) -> [u8] { text.filter(byte => not is_spacing(byte)) }
+
+pub spec fn all_letters(lines: [Text]) -> [u8] { lines.flat_map(line => letters(line)) }
+
+spec fn is_spacing(byte: u8) -> Bool { byte is ' ' | '\t' | '\n' | '\r' | 0x0c }
+
+proof fn spaces_have_no_letters(text: [u8]) {
+  require every byte in text { is_spacing(byte) }
+  claim letters(text) == []
+}
+
+proof fn trimming_keeps_letters(text: Str) {
+  claim letters(text.trim_start()) == letters(text)
+  claim letters(text.trim_end()) == letters(text)
+
+  start = text.size - text.trim_start().size
+  end = text.trim_end().size
+  prove text.bytes == text.bytes[..start] + text.trim_start()
+  prove text.bytes == text.trim_end() + text.bytes[end..]
+  spaces_have_no_letters(text.bytes[..start])
+  spaces_have_no_letters(text.bytes[end..])
+}
+
+pub proof fn joining_keeps_letters(parts: [[u8]], gap: [u8]) {
+  require letters(gap) == []
+  claim letters(parts.join(gap)) == parts.flat_map(part => letters(part))
+
+  if parts.size > 1 {
+    joining_keeps_letters(parts[..parts.size - 1], gap)
+    prove parts == parts[..parts.size - 1] + [parts[parts.size - 1]]
+  }
+}
+
+proof fn words_have_all_letters(text: [u8]) {
+  decreases text.size
+  claim text.word_list().flat_map(word => letters(word)) == letters(text)
+
+  start = text.word_start(0)
+  spaces_have_no_letters(text[..start])
+  if start < text.size {
+    end = text.word_end(start + 1)
+    prove text == text[..start] + text[start..end] + text[end..]
+    words_have_all_letters(text[end..])
+  }
 }
