@@ -167,7 +167,7 @@ spec fn only_grew(before: [Page], after: [Page]) -> Bool {
     and is_at(before[last].lines, after[last], 0)
 }
 
-proof fn stays_whole(earlier: [Line], lines: [Line], before: [Page], after: [Page]) {
+pub proof fn stays_whole(earlier: [Line], lines: [Line], before: [Page], after: [Page]) {
   require only_grew(before, after)
   claim if is_whole_after(earlier, lines, before) { is_whole_after(earlier, lines, after) }
 

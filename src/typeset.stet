@@ -1,10 +1,12 @@
 // Sets one piece on pages of its own.
+part proofs/typeset
+
 import unicode
-import ./flow { Block }
+import ./flow { Block, all_lines, block_lines, inked }
 import ./page { Frame, Line, Page, Style }
 import ./paper { Grid }
 import ./sections { Problem }
-import ./wrap
+import ./wrap { all_letters, letters }
 import ./zine { Piece }
 
 const min_picture_rows = 3
@@ -18,6 +20,19 @@ pub fn piece_pages(piece: Piece, grid: Grid) -> List<Page> {
     }
   }
 
+  claim if succeeds {
+    every page in result { page.lines.size <= grid.rows }
+  }
+
+  // The pages have the title, the bylines and the text, letter for letter, and nothing else.
+  claim if succeeds { line_letters(all_lines(result)) == piece_letters(piece) }
+  claim if succeeds and heading(piece, grid).first() is some(top) { result[0].lines.first() == top }
+
+  // A stanza that fits on one page is never split.
+  claim if succeeds and piece.body is :poem(text) {
+    keeps_whole(heading(piece, grid), stanzas(text, grid), grid.rows, result)
+  }
+
   match piece.body {
     :story(text) => text_pages(piece, paragraphs(text, grid), grid)
     :poem(text) => text_pages(piece, stanzas(text, grid), grid)
@@ -26,21 +41,40 @@ pub fn piece_pages(piece: Piece, grid: Grid) -> List<Page> {
 }
 
 // Returns the piece's bylines as one phrase, which is empty if it has none.
-pub fn credit(piece: Piece) -> Text { piece.bylines.map(byline => byline.text).join(" & ") }
+pub fn credit(piece: Piece) -> Text {
+  claim letters(result) == credit_letters(piece)
 
-pub fn prose_lines(text: Str, style: Style, columns: wrap.Columns) -> List<Line> {
-  wrap.prose(text, columns).map(wrapped => Line { text: wrapped, style })
+  piece.bylines.map(byline => byline.text).join(" & ")
 }
 
-fn heading(piece: Piece, grid: Grid) -> List<Line> {
+pub fn prose_lines(text: Str, style: Style, columns: wrap.Columns) -> List<Line> {
+  claim line_letters(result) == letters(text)
+
+  wrapped = wrap.prose(text, columns)
+  lines = wrapped.map(line => Line { text: line, style })
+  proof same_texts(lines, wrapped)
+  lines
+}
+
+pub fn heading(piece: Piece, grid: Grid) -> List<Line> {
+  claim line_letters(result) == letters(piece.title else "") + credit_letters(piece)
+
   prose_lines(piece.title else "", :bold, grid.columns)
     + prose_lines(credit(piece), :italic, grid.columns)
 }
 
 // Returns the groups of lines between blank lines.
 fn groups(text: Str) -> List<List<Text>> {
+  claim result == typed_groups(text)
+
   var found = List<List<Text>>(), follows_blank = true
-  for line in text.lines() {
+  spec lines = text.lines()
+  for done, line in text.lines() {
+    invariant found == between_blanks(lines[..done])
+    invariant follows_blank == (done == 0 or is_blank_line(lines[done - 1]))
+
+    proof one_more_line(lines[..done], line)
+    prove lines[..done + 1] == lines[..done] + [line]
     is_blank = unicode.trim(line).is_empty()
     if not is_blank {
       if follows_blank { found.push([]) }
@@ -54,29 +88,106 @@ fn groups(text: Str) -> List<List<Text>> {
 }
 
 fn paragraphs(text: Str, grid: Grid) -> List<Block> {
-  groups(text).map(typed => Block {
+  claim line_letters(block_lines(result)) == text_letters(text)
+
+  blocks = groups(text).map(typed => Block {
     lines: prose_lines(typed.join(" "), :plain, grid.columns),
     is_kept_together: false,
   })
+
+  prove every at, typed in typed_groups(text) {
+    line_letters(blocks[at].lines) == all_letters(typed)
+  } by {
+    wrap.joining_keeps_letters(typed, " ")
+  }
+
+  proof blocks_have_the_text(blocks, text)
+  blocks
 }
 
-fn stanzas(text: Str, grid: Grid) -> List<Block> {
-  groups(text).map(typed => {
-    wrapped = typed.flat_map(line => wrap.verse(wrap.expand_tabs(line), grid.columns))
-    Block { lines: wrapped.map(line => Line { text: line }), is_kept_together: true }
-  })
+pub fn stanzas(text: Str, grid: Grid) -> List<Block> {
+  claim line_letters(block_lines(result)) == text_letters(text)
+  claim result.size == typed_groups(text).size
+  claim every at, typed in typed_groups(text) {
+    result[at].is_kept_together and line_letters(result[at].lines) == all_letters(typed)
+  }
+
+  blocks = groups(text)
+    .map(typed => Block { lines: verse_lines(typed, grid.columns), is_kept_together: true })
+  proof blocks_have_the_text(blocks, text)
+  blocks
+}
+
+fn verse_lines(typed: [Text], columns: wrap.Columns) -> List<Line> {
+  claim line_letters(result) == all_letters(typed)
+
+  // If no line is too wide, each has one row, with its indent and its spacing.
+  claim if every line in typed {
+    unicode.display_width(wrap.expand_tabs(line).trim_end()) <= columns
+  } {
+    result.size == typed.size
+      and every at, line in typed { result[at].text == wrap.expand_tabs(line).trim_end() }
+  }
+
+  wrapped = typed.flat_map(line => wrap.verse(wrap.expand_tabs(line), columns))
+  lines = wrapped.map(line => Line { text: line })
+  proof same_texts(lines, wrapped)
+  spec each_wrapped = typed.map(line => wrap.verse(wrap.expand_tabs(line), columns))
+  proof flat_map_same(
+    typed,
+    line => wrap.verse(wrap.expand_tabs(line), columns),
+    each_wrapped,
+    texts => texts,
+  )
+  proof one_row_each(each_wrapped)
+  proof flat_map_twice(each_wrapped, texts => texts, line => letters(line))
+  proof flat_map_same(each_wrapped, texts => all_letters(texts), typed, line => letters(line))
+  lines
 }
 
 fn text_pages(piece: Piece, body: [Block], grid: Grid) -> List<Page> {
+  claim if succeeds {
+    line_letters(all_lines(result))
+      == line_letters(heading(piece, grid)) + line_letters(block_lines(body))
+  }
+
+  claim if succeeds and body.all(block => block.is_kept_together) {
+    keeps_whole(heading(piece, grid), body, grid.rows, result)
+  }
+
   var blocks: List<Block> = [Block { lines: heading(piece, grid), is_kept_together: true }]
   blocks.extend(body)
   var pages = flow.flow(blocks, grid.rows)
+  spec flowed = pages
+  spec head = blocks[0].lines
+  prove blocks == [blocks[0]] + body
+  prove block_lines(blocks) == head + block_lines(body)
+  proof empty_rows_have_no_letters(all_lines(pages))
+  proof empty_rows_have_no_letters(block_lines(blocks))
+  prove line_letters(all_lines(pages)) == line_letters(head) + line_letters(block_lines(body))
+  prove every at, stanza in body {
+    if stanza.is_kept_together and stanza.lines.size <= grid.rows {
+      flow.is_whole_after(inked(head + block_lines(body[..at])), stanza.lines, pages)
+    }
+  } by {
+    prove blocks[at + 1] == stanza and blocks[..at + 1] == [blocks[0]] + body[..at]
+    prove block_lines(blocks[..at + 1]) == head + block_lines(body[..at])
+  }
+
   match piece.role {
     :ordinary => {}
     :spread => {
       if pages.size > 2 { fail too_long(piece, "a spread has two pages", pages.size) }
       if pages.size == 1 {
         pages.push(Page { frame: Frame { first_row: 0, rows: grid.rows, part: :whole } })
+        prove all_lines(pages) == all_lines(flowed)
+        prove every at, stanza in body {
+          if flow.is_whole_after(inked(head + block_lines(body[..at])), stanza.lines, flowed) {
+            flow.is_whole_after(inked(head + block_lines(body[..at])), stanza.lines, pages)
+          }
+        } by {
+          flow.stays_whole(inked(head + block_lines(body[..at])), stanza.lines, flowed, pages)
+        }
       }
     }
     :filler => if pages.size > 1 { fail too_long(piece, "a filler has one page", pages.size) }
@@ -90,6 +201,10 @@ fn too_long(piece: Piece, rule: Str, pages: Int) -> Problem {
 }
 
 fn picture_pages(piece: Piece, caption: Text?, grid: Grid) -> List<Page> {
+  claim if succeeds {
+    line_letters(all_lines(result)) == line_letters(heading(piece, grid)) + letters(caption else "")
+  }
+
   var above = heading(piece, grid), below = prose_lines(caption else "", :plain, grid.columns)
   if not above.is_empty() { above.push(Line {}) }
   if not below.is_empty() { below.insert(0, Line {}) }
@@ -102,11 +217,52 @@ fn picture_pages(piece: Piece, caption: Text?, grid: Grid) -> List<Page> {
     }
   }
 
+  proof no_letters(List.filled(rows, Line {}))
+  prove line_letters(above) == line_letters(heading(piece, grid))
+  prove line_letters(below) == letters(caption else "")
   lines = above + List.filled(rows, Line {}) + below
+  prove line_letters(lines) == line_letters(heading(piece, grid)) + letters(caption else "")
   frame = Frame { first_row: above.size, rows, part: :whole }
   if piece.role != :spread { return [Page { lines, frame }] }
   [
     Page { lines, frame: Frame { ..frame, part: :left_half } },
     Page { frame: Frame { ..frame, part: :right_half } },
   ]
+}
+
+pub spec fn line_letters(lines: [Line]) -> [u8] { lines.flat_map(line => letters(line.text)) }
+
+pub spec fn piece_letters(piece: Piece) -> [u8] {
+  body = match piece.body {
+    :story(text) | :poem(text) => text_letters(text)
+    :picture(caption) => letters(caption else "")
+  }
+
+  letters(piece.title else "") + credit_letters(piece) + body
+}
+
+pub spec fn credit_letters(piece: Piece) -> [u8] {
+  letters(piece.bylines.map(byline => byline.text).join(" & "))
+}
+
+spec fn text_letters(text: Str) -> [u8] {
+  text.lines().filter(line => not is_blank_line(line)).flat_map(line => letters(line))
+}
+
+// The stanzas or paragraphs, as the contributor typed them.
+spec fn typed_groups(text: Str) -> [[Text]] { between_blanks(text.lines()) }
+
+spec fn between_blanks(lines: [Text]) -> [[Text]] {
+  lines.split_where(line => is_blank_line(line)).filter(group => group.size > 0)
+}
+
+spec fn is_blank_line(line: Str) -> Bool { unicode.trim(line).is_empty() }
+
+// Each stanza that fits is whole on one page, straight after the heading and the earlier stanzas.
+pub spec fn keeps_whole(head: [Line], verses: [Block], rows: Int, pages: [Page]) -> Bool {
+  every at, stanza in verses {
+    if stanza.lines.size <= rows {
+      flow.is_whole_after(inked(head + block_lines(verses[..at])), stanza.lines, pages)
+    }
+  }
 }
