@@ -2,22 +2,73 @@
 import ./binding { Run }
 import ./contents { Entry }
 import ./covers
+import ./flow
 import ./page { Page }
 import ./paper { Grid }
 import ./typeset
 import ./zine { Piece, Zine }
 import ./folding
 
-pub data Magazine { grid: Grid, pages: List<Page>, blank_pages: Int, unused_fillers: List<Piece> }
+pub data Magazine {
+  grid: Grid,
+  pages: List<Page>,
+  blank_pages: Int,
+  unused_fillers: List<Piece>,
+  places: ProofOnly<List<Place>>,  // one for each listed piece, in the editor's order
+}
+
+// A piece takes `size` pages, from page number `first`.
+pub data Place { first: Int, size: Int }
 
 pub fn lay_out(zine: Zine) -> Magazine {
   claim if succeeds { result.pages.size >= 4 and result.pages.size % 4 == 0 }
-
-  // A spread always lands on facing pages.
   claim if succeeds {
-    every piece in zine.pieces {
+    result.grid == paper.grid(zine.printing.sheet, zine.printing.points)
+  }
+
+  // Each listed piece has pages of its own between the covers, in the editor's order.
+  claim if succeeds { result.places.size == listed_pieces(zine).size }
+  claim if succeeds {
+    every at, place in result.places {
+      place.first >= 3
+        and place.size >= 1
+        and place.first + place.size <= result.pages.size
+        and every earlier in result.places[..at] { earlier.first + earlier.size <= place.first }
+    }
+  }
+
+  claim if succeeds {
+    every at, piece in listed_pieces(zine) {
+      result.pages_of(at) == typeset.piece_pages(piece, result.grid)
+    }
+  }
+
+  // They have its title, its bylines and its text, letter for letter, and nothing else.
+  claim if succeeds {
+    every at, piece in listed_pieces(zine) {
+      typeset.line_letters(flow.all_lines(result.pages_of(at))) == typeset.piece_letters(piece)
+    }
+  }
+
+  // A spread always lands on facing pages: an even one on the left, and the next on its right.
+  claim if succeeds {
+    every at, piece in listed_pieces(zine) {
       if piece.role == :spread {
-        are_facing(typeset.piece_pages(piece, result.grid), result.pages)
+        result.places[at].first % 2 == 0 and result.places[at].size == 2
+      }
+    }
+  }
+
+  // A stanza that fits on one page is never split.
+  claim if succeeds {
+    every at, piece in listed_pieces(zine) {
+      if piece.body is :poem(text) {
+        typeset.keeps_whole(
+          typeset.heading(piece, result.grid),
+          typeset.stanzas(text, result.grid),
+          result.grid.rows,
+          result.pages_of(at),
+        )
       }
     }
   }
@@ -34,13 +85,12 @@ pub fn lay_out(zine: Zine) -> Magazine {
 
   front = [covers.front(zine.cover, grid)] + contents_pages(listed, runs, grid)
   book = binding.bind(front, runs, filler_pages, covers.back(zine.cover, grid))
-  prove every at in 0..listed.size {
-    if listed[at].role == :spread { are_facing(runs[at].pages, book.pages) }
+  spec places = range_list(0, runs.size)
+    .map(at => Place { first: book.first_pages[at], size: runs[at].pages.size })
+  prove every at, place in places {
+    book.pages[place.first - 1..place.first - 1 + place.size] == runs[at].pages
   } by {
-    prove runs[at].is_spread and runs[at].pages.size == 2
     prove binding.is_printed_at(runs[at], book.first_pages[at], book.pages)
-    prove book.pages[book.first_pages[at] - 1] == runs[at].pages[0]
-    prove book.pages[book.first_pages[at]] == runs[at].pages[1]
   }
 
   Magazine {
@@ -48,12 +98,15 @@ pub fn lay_out(zine: Zine) -> Magazine {
     pages: book.pages,
     blank_pages: book.blank_pages,
     unused_fillers: copy fillers[book.fillers_used..],
+    places: proof_only(places),
   }
 }
 
 // The page numbers depend on how long the list is, and its length depends on how wide they are. So
 // this sets pages aside for it until it fits them.
 fn contents_pages(listed: [Piece], runs: [Run], grid: Grid) -> List<Page> {
+  claim result.size >= 1
+
   var reserved = 1
   loop {
     starts = binding.first_pages(runs, 1 + reserved)
@@ -82,9 +135,10 @@ pub fn Magazine.shows_number(self, number: Int) -> Bool {
   1 < number < @pages.size and @pages[number - 1] != Page {}
 }
 
-// With the front cover at index 0, a left-hand page has an odd index.
-spec fn are_facing(pair: [Page], pages: [Page]) -> Bool {
-  pair.size == 2 and any left in 0..pages.size - 1 {
-    left % 2 == 1 and pages[left] == pair[0] and pages[left + 1] == pair[1]
-  }
+spec fn listed_pieces(zine: Zine) -> [Piece] { zine.pieces.filter(piece => piece.role != :filler) }
+
+spec fn Magazine.pages_of(self, at: Int) -> [Page] {
+  place = @places.get(at) else return []
+  end = place.first - 1 + place.size
+  if 0 <= place.first - 1 <= end <= @pages.size { @pages[place.first - 1..end] } else { [] }
 }
