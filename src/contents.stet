@@ -1,34 +1,90 @@
 // Sets the contents list.
 import unicode
-import ./flow { Block }
+import ./flow { Block, all_lines, block_lines }
 import ./page { Line, Page }
 import ./paper { Grid }
-import ./typeset { prose_lines }
-import ./wrap
+import ./typeset { line_letters, prose_lines }
+import ./wrap { letters }
 
 pub data Entry { title: Text, credit: Text, page: Int }
 
 pub fn pages(entries: [Entry], grid: Grid) -> List<Page> {
+  claim every page in result { page.lines.size <= grid.rows }
+
+  // After its heading, the list has each title, page number and byline in turn, and nothing else.
+  claim undotted(all_lines(result))
+    == "Contents".bytes + entries.flat_map(entry => entry_letters(entry))
+
   // Titles stop short of the widest page number by a space, a dot and a space.
   number_columns = "{entries.map(entry => entry.page).max() else 0}".size + 3
   var blocks: List<Block> = [
     Block { lines: [Line { text: "Contents", style: :bold }], is_kept_together: true },
   ]
-  for entry in entries {
+  for done, entry in entries {
+    invariant undotted(block_lines(blocks))
+      == "Contents".bytes + entries[..done].flat_map(each => entry_letters(each))
+
     lines = entry_lines(entry, grid.columns - number_columns, grid.columns)
     blocks.push(Block { lines, is_kept_together: true })
   }
 
-  flow.flow(blocks, grid.rows)
+  flowed = flow.flow(blocks, grid.rows)
+  proof typeset.empty_rows_have_no_letters(all_lines(flowed))
+  proof typeset.empty_rows_have_no_letters(block_lines(blocks))
+  flowed
 }
 
 fn entry_lines(entry: Entry, title_columns: wrap.Columns, columns: Int) -> List<Line> {
+  claim undotted(result) == entry_letters(entry)
+
   var lines = prose_lines(entry.title, :plain, title_columns)
+  spec title = lines
   edit last = lines[lines.size - 1]
   number = " {entry.page}"
-  last.text = unicode.pad_end("{last.text} ", columns - number.size, '.') + number
+  padded = unicode.pad_end("{last.text} ", columns - number.size, '.')
+  proof leader_is_left_out(last.text, padded, entry.page)
+  last.text = padded + number
+  proof last_line_grew(title, lines, signed_decimal(entry.page))
 
   lines + prose_lines(entry.credit, :italic, title_columns)
+}
+
+// The lines' letters, without the dots that lead from a title to its number.
+pub spec fn undotted(lines: [Line]) -> [u8] { without_dots(line_letters(lines)) }
+
+pub spec fn without_dots(text: [u8]) -> [u8] { text.filter(byte => byte != '.') }
+
+pub spec fn entry_letters(entry: Entry) -> [u8] {
+  without_dots(letters(entry.title))
+    + signed_decimal(entry.page)
+    + without_dots(letters(entry.credit))
+}
+
+proof fn leader_is_left_out(title: [u8], padded: [u8], page: Int) {
+  require padded.starts_with(title),
+    every byte in padded[title.size..] { byte == '.' or byte == ' ' }
+  claim without_dots(letters(padded + (" ".bytes + signed_decimal(page))))
+    == without_dots(letters(title)) + signed_decimal(page)
+
+  prove padded == title + padded[title.size..]
+  prove without_dots(letters(padded[title.size..])) == []
+  prove every byte in signed_decimal(page) { byte is '-' | '0'..='9' }
+  prove letters(signed_decimal(page)) == signed_decimal(page)
+  prove without_dots(signed_decimal(page)) == signed_decimal(page)
+}
+
+proof fn last_line_grew(before: [Line], after: [Line], added: [u8]) {
+  spec last = before.size - 1
+
+  require before.size == after.size, last >= 0, before[..last] == after[..last]
+  require without_dots(letters(after[last].text))
+    == without_dots(letters(before[last].text)) + added
+
+  claim undotted(after) == undotted(before) + added
+
+  prove before == before[..last] + [before[last]] and after == before[..last] + [after[last]]
+  prove line_letters(before) == line_letters(before[..last]) + letters(before[last].text)
+  prove line_letters(after) == line_letters(before[..last]) + letters(after[last].text)
 }
 
 test "each title leads to its page number, and has its byline below" {

@@ -6,6 +6,7 @@ import ./flow
 import ./page { Page }
 import ./paper { Grid }
 import ./typeset
+import ./wrap
 import ./zine { Piece, Zine }
 import ./folding
 
@@ -14,6 +15,7 @@ pub data Magazine {
   pages: List<Page>,
   blank_pages: Int,
   unused_fillers: List<Piece>,
+  contents_size: ProofOnly<Int>,   // in pages
   places: ProofOnly<List<Place>>,  // one for each listed piece, in the editor's order
 }
 
@@ -73,6 +75,18 @@ pub fn lay_out(zine: Zine) -> Magazine {
     }
   }
 
+  // The contents list is between the front cover and the first piece. It gives each piece's title,
+  // the page on which it really starts, and its own bylines.
+  claim if succeeds {
+    1 <= result.contents_size <= result.pages.size - 2
+      and (every place in result.places { 1 + result.contents_size < place.first })
+      and is_contents_of(
+        listed_pieces(zine),
+        result.places.map(place => place.first),
+        result.pages[1..1 + result.contents_size],
+      )
+  }
+
   grid = paper.grid(zine.printing.sheet, zine.printing.points)
   listed = zine.pieces.filter(piece => piece.role != :filler)
   fillers = zine.pieces.filter(piece => piece.role == :filler)
@@ -93,11 +107,15 @@ pub fn lay_out(zine: Zine) -> Magazine {
     prove binding.is_printed_at(runs[at], book.first_pages[at], book.pages)
   }
 
+  prove places.map(place => place.first) == book.first_pages
+  prove book.pages[1..front.size] == front[1..]
+  prove front[1..] == contents_pages(listed, runs, grid)
   Magazine {
     grid,
     pages: book.pages,
     blank_pages: book.blank_pages,
     unused_fillers: copy fillers[book.fillers_used..],
+    contents_size: proof_only(front.size - 1),
     places: proof_only(places),
   }
 }
@@ -105,14 +123,26 @@ pub fn lay_out(zine: Zine) -> Magazine {
 // The page numbers depend on how long the list is, and its length depends on how wide they are. So
 // this sets pages aside for it until it fits them.
 fn contents_pages(listed: [Piece], runs: [Run], grid: Grid) -> List<Page> {
+  proved require listed.size == runs.size
   claim result.size >= 1
+  claim is_contents_of(listed, binding.first_pages(runs, 1 + result.size), result)
 
   var reserved = 1
   loop {
     starts = binding.first_pages(runs, 1 + reserved)
     var pages = contents.pages(entries(listed, starts), grid)
     if pages.size <= reserved {
+      spec written = pages
       pages.grow_to(reserved, Page {})
+      prove pages == written + pages[written.size..]
+      prove flow.all_lines(pages[written.size..]) == []
+      prove flow.all_lines(pages) == flow.all_lines(written)
+      proof flat_map_same(
+        entries(listed, starts),
+        entry => contents.entry_letters(entry),
+        range_list(0, listed.size),
+        at => entry_for(listed[at], starts[at]),
+      )
       return pages
     }
 
@@ -141,4 +171,18 @@ spec fn Magazine.pages_of(self, at: Int) -> [Page] {
   place = @places.get(at) else return []
   end = place.first - 1 + place.size
   if 0 <= place.first - 1 <= end <= @pages.size { @pages[place.first - 1..end] } else { [] }
+}
+
+// Spaces and dots aren't compared.
+spec fn is_contents_of(listed: [Piece], starts: [Int], pages: [Page]) -> Bool {
+  listed.size == starts.size
+    and contents.undotted(flow.all_lines(pages))
+      == "Contents".bytes
+        + range_list(0, listed.size).flat_map(at => entry_for(listed[at], starts[at]))
+}
+
+spec fn entry_for(piece: Piece, start: Int) -> [u8] {
+  contents.without_dots(wrap.letters(piece.title else ""))
+    + signed_decimal(start)
+    + contents.without_dots(typeset.credit_letters(piece))
 }
