@@ -47,10 +47,19 @@ pub fn bind(front: [Page], runs: [Run], fillers: [Page], back_cover: Page) -> Bo
     if run.is_spread { result.first_pages[at] % 2 == 0 }
   }
 
+  // Every page between the front ones and the back cover is part of a run, a filler or a blank.
+  claim every index in front.size..result.pages.size - 1 {
+    is_in_a_run(index + 1, runs, result.first_pages, runs.size)
+      or is_padding(result.pages[index], fillers)
+  }
+
   starts = first_pages(runs, front.size)
   var book = Bound { pages: copy front, first_pages: starts, fillers_used: 0, blank_pages: 0 }
   for done, run in runs {
     invariant book.pages.size + 1 == page_after(runs, starts, front.size, done)
+    invariant every index in front.size..book.pages.size {
+      is_in_a_run(index + 1, runs, starts, done) or is_padding(book.pages[index], fillers)
+    }
 
     book.pad_to(starts[done] - 1, fillers)
     book.pages.extend(run.pages)
@@ -65,6 +74,7 @@ fn Bound.pad_to(edit self, size: Int, fillers: [Page]) {
   proved require @pages.size <= size
   claim @pages.size == size and @first_pages == old @first_pages
   claim every at in 0..(old @pages).size { @pages[at] == (old @pages)[at] }
+  claim every at in (old @pages).size..size { is_padding(@pages[at], fillers) }
 
   while @pages.size < size {
     if fillers.get(@fillers_used) is some(filler) {
@@ -101,3 +111,10 @@ pub spec fn is_printed_at(run: Run, first_page: Int, pages: [Page]) -> Bool {
   1 <= first_page <= pages.size - run.pages.size + 1
     and every part in 0..run.pages.size { pages[first_page - 1 + part] == run.pages[part] }
 }
+
+pub spec fn is_in_a_run(number: Int, runs: [Run], starts: [Int], count: Int) -> Bool {
+  count <= min(runs.size, starts.size)
+    and any at in 0..count { starts[at] <= number < starts[at] + runs[at].pages.size }
+}
+
+pub spec fn is_padding(page: Page, fillers: [Page]) -> Bool { page == Page {} or fillers.has(page) }

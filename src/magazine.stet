@@ -87,6 +87,27 @@ pub fn lay_out(zine: Zine) -> Magazine {
       )
   }
 
+  // The covers have just their own text, and any other page is blank or is one whole filler.
+  claim if succeeds {
+    typeset.line_letters(result.pages[0].lines)
+        == wrap.letters(zine.cover.title) + wrap.letters(zine.cover.subtitle else "")
+      and typeset.line_letters(result.pages[result.pages.size - 1].lines)
+        == wrap.letters(zine.cover.back else "")
+  }
+
+  claim if succeeds {
+    every index in 1 + result.contents_size..result.pages.size - 1 {
+      (any place in result.places { place.first <= index + 1 < place.first + place.size })
+        or result.pages[index] == Page {}
+        or is_a_filler(result.pages[index], zine)
+    }
+  }
+
+  // No page has more rows than fit.
+  claim if succeeds {
+    every page in result.pages { page.lines.size <= result.grid.rows }
+  }
+
   grid = paper.grid(zine.printing.sheet, zine.printing.points)
   listed = zine.pieces.filter(piece => piece.role != :filler)
   fillers = zine.pieces.filter(piece => piece.role == :filler)
@@ -95,7 +116,14 @@ pub fn lay_out(zine: Zine) -> Magazine {
     is_spread: piece.role == :spread,
   })
 
-  filler_pages = fillers.flat_map(piece => typeset.piece_pages(piece, grid))
+  filler_pages = fillers.map(piece => typeset.piece_pages(piece, grid)[0])
+  prove every at, page in filler_pages {
+    is_a_filler(page, zine) and page.lines.size <= grid.rows
+  } by {
+    prove typeset.piece_pages(fillers[at], grid) == [page]
+    prove fillers[at].role == :filler and zine.pieces.has(fillers[at])
+    prove typeset.line_letters(page.lines) == typeset.piece_letters(fillers[at])
+  }
 
   front = [covers.front(zine.cover, grid)] + contents_pages(listed, runs, grid)
   book = binding.bind(front, runs, filler_pages, covers.back(zine.cover, grid))
@@ -124,7 +152,7 @@ pub fn lay_out(zine: Zine) -> Magazine {
 // this sets pages aside for it until it fits them.
 fn contents_pages(listed: [Piece], runs: [Run], grid: Grid) -> List<Page> {
   proved require listed.size == runs.size
-  claim result.size >= 1
+  claim result.size >= 1 and every page in result { page.lines.size <= grid.rows }
   claim is_contents_of(listed, binding.first_pages(runs, 1 + result.size), result)
 
   var reserved = 1
@@ -185,4 +213,10 @@ spec fn entry_for(piece: Piece, start: Int) -> [u8] {
   contents.without_dots(wrap.letters(piece.title else ""))
     + signed_decimal(start)
     + contents.without_dots(typeset.credit_letters(piece))
+}
+
+spec fn is_a_filler(page: Page, zine: Zine) -> Bool {
+  any piece in zine.pieces {
+    piece.role == :filler and typeset.line_letters(page.lines) == typeset.piece_letters(piece)
+  }
 }

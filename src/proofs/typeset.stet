@@ -16,7 +16,7 @@ proof fn same_texts(lines: [Line], texts: [Text]) {
   flat_map_same(lines, line => letters(line.text), texts, text => letters(text))
 }
 
-proof fn no_letters(lines: [Line]) {
+pub proof fn no_letters(lines: [Line]) {
   require every line in lines { line.text == "" }
   claim line_letters(lines) == []
 }
