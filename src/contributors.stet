@@ -10,19 +10,25 @@ pub type Byline { pub readonly text: Text }
 // A private detail's id is its line in the list.
 pub type Roster { bylines: Map<Text, Byline> = Map(), private_details: Phrases = Phrases.new() }
 
-pub fn Roster.new() -> Roster { Roster {} }
+pub fn Roster.new() -> Roster {
+  claim every id: Text { result.byline_of(id) is none }
+
+  Roster {}
+}
 
 // Adds the contributor that a `[contributor ID]` section describes.
 pub fn Roster.add(edit self, id: Str, section: Section) {
   // The byline is the one that was written as such. There's no falling back on a name.
   claim if succeeds {
-    @bylines.get(id) is some(byline)
-      and any field in section.fields { field.key == "byline" and field.value == byline.text }
+    @byline_of(id) is some(byline) and section.value_of("byline") == byline
   }
 
   claim every other: Text {
-    if fails or other != id { @bylines.get(other) == (old @bylines).get(other) }
+    if fails or other != id { @byline_of(other) == (old self).byline_of(other) }
   }
+
+  // Nobody's byline is replaced by another's.
+  claim if (old self).byline_of(id) is not none { fails }
 
   section.allow_only(["byline", "name", "contact"])
   if id.has(',') {
@@ -52,11 +58,16 @@ pub fn Roster.check_printable(self, text: Str, what: Str, line: Int?) {
 
 // Returns the bylines for a field such as `by: sam, jo`.
 pub fn Roster.credit(self, by: Field) -> List<Byline> {
-  var credited = List<Byline>()
-  for typed in by.value.split(',') {
-    id = unicode.lower(unicode.trim(typed))
-    credited.push(@bylines.get(id) else fail by.problem("there's no [contributor {id}]"))
+  claim if succeeds {
+    result.size == ids(by.value).size
+      and every at, id in ids(by.value) { @byline_of(id) == result[at].text }
   }
 
-  credited
+  ids(by.value).map(id => @bylines.get(id) else fail by.problem("there's no [contributor {id}]"))
 }
+
+pub fn ids(by: Str) -> List<Text> {
+  by.split(',').map(typed => unicode.lower(unicode.trim(typed)))
+}
+
+pub spec fn Roster.byline_of(self, id: Str) -> Text? { @bylines.get(id)?.text }

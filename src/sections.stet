@@ -65,6 +65,9 @@ pub fn Section.allow_only(self, keys: [Str]) {
 pub fn Section.all(self, key: Str) -> List<Field> { @fields.filter(field => field.key == key) }
 
 pub fn Section.optional(self, key: Str) -> Field? {
+  claim if succeeds { result?.value == @value_of(key) }
+  claim if succeeds and result is some(field) { field.key == key and @fields.has(field) }
+
   found = @all(key)
   if found.get(1) is some(second) { fail second.problem("'{key}' is given twice") }
   found.first()
@@ -72,4 +75,8 @@ pub fn Section.optional(self, key: Str) -> Field? {
 
 pub fn Section.required(self, key: Str) -> Field {
   @optional(key) else fail @problem("'{key}' is missing")
+}
+
+pub spec fn Section.value_of(self, key: Str) -> Text? {
+  @fields.first_where(field => field.key == key)?.value
 }

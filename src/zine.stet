@@ -20,21 +20,56 @@ const default_points = 10
 
 // `read_text` returns the text that a `file:` field names.
 pub fn parse(source: Str, read_text: fn(Field) -> Text fails Problem) -> Zine {
+  // The covers' text is from the top of the list, and each piece is from its own section.
+  claim if succeeds and sections.parse(source) returns parsed {
+    is_cover_of(parsed[0], result.cover)
+      and result.pieces.size == piece_sections(parsed).size
+      and every at, section in piece_sections(parsed) { is_piece_of(section, result.pieces[at]) }
+  }
+
+  // A piece has the byline that each contributor on its `by` line chose, in order, and no other.
+  claim if succeeds and sections.parse(source) returns parsed {
+    every at, section in piece_sections(parsed) {
+      if section.value_of("by") is some(by) {
+        are_chosen_by(contributors.ids(by), result.pieces[at].bylines, parsed)
+      } else {
+        result.pieces[at].bylines.size == 0
+      }
+    }
+  }
+
+  claim if succeeds {
+    check_privacy(cover: result.cover, pieces: result.pieces) returned _
+  }
+
   parsed = sections.parse(source)
   settings = parsed[0]
   settings.allow_only(["title", "subtitle", "back", "sheet", "flip", "type-size"])
   cover = parse_cover(settings)
   printing = parse_printing(settings)
 
-  var roster = Roster.new(), pieces = List<Piece>()
+  var roster = Roster.new()
   for section in parsed[1..] {
+    invariant every id: Text {
+      if roster.byline_of(id) is some(byline) { has_chosen(id, byline, parsed) }
+    }
+
     if section.heading is ["contributor", id] { roster.add(id, section) }
   }
 
-  for section in parsed[1..] {
-    if section.heading is not ["contributor", _] {
-      pieces.push(parse_piece(section, roster, read_text))
+  described = parsed[1..].filter(section => section.heading is not ["contributor", _])
+  var pieces = List<Piece>()
+  for done, section in described {
+    invariant pieces.size == done and every at in 0..done { is_piece_of(described[at], pieces[at]) }
+    invariant every at in 0..done {
+      if described[at].value_of("by") is some(by) {
+        are_chosen_by(contributors.ids(by), pieces[at].bylines, parsed)
+      } else {
+        pieces[at].bylines.size == 0
+      }
     }
+
+    pieces.push(parse_piece(section, roster, read_text))
   }
 
   if pieces.all(piece => piece.role == :filler) {
@@ -103,6 +138,21 @@ fn parse_piece(
   roster: Roster,
   read_text: fn(Field) -> Text fails Problem,
 ) -> Piece {
+  claim if succeeds { is_piece_of(section, result) }
+  claim if succeeds {
+    if section.value_of("by") is some(by) {
+      result.bylines.size == contributors.ids(by).size
+        and every at, id in contributors.ids(by) { roster.byline_of(id) == result.bylines[at].text }
+    } else {
+      result.bylines.size == 0
+    }
+  }
+
+  // A story or a poem is what was loaded for the section's own `file` line.
+  claim if succeeds and result.body is :story(text) | :poem(text) {
+    any load(file, _) returned loaded { loaded == text and section.value_of("file") == file.value }
+  }
+
   (role, kind) = parse_heading(section.heading) else fail section.problem(
     "expected [contributor ID], [story], [poem] or [picture], or one such as [spread poem] or "
       + "[filler picture]"
@@ -131,4 +181,39 @@ fn load(file: Field, read_text: fn(Field) -> Text fails Problem) -> Text {
   text = lines.join("\n")
   if unicode.trim(text).is_empty() { fail file.problem("{file.value} is empty") }
   text
+}
+
+spec fn piece_sections(parsed: [Section]) -> [Section] {
+  if parsed.size == 0 { return [] }
+  parsed[1..].filter(section => section.heading is not ["contributor", _])
+}
+
+spec fn is_cover_of(settings: Section, cover: Cover) -> Bool {
+  settings.value_of("title") == cover.title
+    and settings.value_of("subtitle") == cover.subtitle
+    and settings.value_of("back") == cover.back
+}
+
+spec fn is_piece_of(section: Section, piece: Piece) -> Bool {
+  piece.title == section.value_of("title")
+    and (piece.role == :spread) == (section.heading is ["spread", _])
+    and (piece.role == :filler) == (section.heading is ["filler", _])
+    and match piece.body {
+      :story(_) => section.heading.last() == "story"
+      :poem(_) => section.heading.last() == "poem"
+      :picture(caption) =>
+        section.heading.last() == "picture" and caption == section.value_of("caption")
+    }
+}
+
+spec fn are_chosen_by(ids: [Text], bylines: [Byline], parsed: [Section]) -> Bool {
+  bylines.size == ids.size and every at, id in ids { has_chosen(id, bylines[at].text, parsed) }
+}
+
+spec fn has_chosen(id: Str, byline: Str, parsed: [Section]) -> Bool {
+  any section in parsed {
+    section.heading is ["contributor", named]
+      and named == id
+      and section.value_of("byline") == byline
+  }
 }
