@@ -9,6 +9,25 @@ import ./zine { Printing }
 pub data File { name: Text, contents: Text }
 
 pub fn files(magazine: Magazine, printing: Printing) -> List<File> {
+  proved require magazine.pages.size % 4 == 0
+  spec imposed = folding.impose(magazine.pages.size / 4, printing.flip)
+
+  // After the two text files, there's a file for each side, in printing order, on the editor's
+  // paper.
+  claim result.size == 2 + imposed.size
+  claim every at, side in imposed {
+    result[2 + at].name == side_name(imposed, at)
+      and result[2 + at].contents == svg.draw(side, magazine, printing.sheet)
+  }
+
+  // With the editor's flip, those sides fold into all of this magazine's pages, upright and in
+  // order.
+  claim every turn in 0..magazine.pages.size {
+    folding.reader_sees(imposed, printing.flip, turn, turn + 1)
+  }
+
+  claim result[0].contents == reading.text(magazine)
+
   sides = folding.impose(magazine.sheets(), printing.flip)
   names = List.filled_by(sides.size, at => side_name(sides, at))
   var made: List<File> = [

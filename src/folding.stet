@@ -64,7 +64,7 @@ fn side_at(at: Int, sheets: Size, flip: Flip) -> Side {
 
 // A model of the paper, which knows nothing of how pages are chosen. It says whether a reader who
 // has passed `turn` pages of the folded zine now sees `page`, the right way up.
-spec fn reader_sees(sides: [Side], flip: Flip, turn: Int, page: Int) -> Bool {
+pub spec fn reader_sees(sides: [Side], flip: Flip, turn: Int, page: Int) -> Bool {
   sheets = sides.size / 2
   leaf = turn / 2
 

@@ -21,6 +21,18 @@ data Options {
 
 Options is cli.Cli { issue as "ISSUE", out as "OUT" }
 
+// What's saved is the edition of the list that was read, laid out and imposed with its own
+// settings. So the claims of `parse`, `lay_out` and `files` are about the files in OUT.
+claim before output.save(_, saved) {
+  last zine.parse(_, _) returned parsed
+    and last magazine.lay_out(given) returned laid_out
+    and identical(given, parsed)
+    and saved == edition.files(laid_out, parsed.printing)
+}
+
+// Nothing else writes, so no file is replaced without the check in `output.save`.
+claim never uses files except [files.read, output.save]
+
 type Failure = bad_list(Problem) | read_failed(Text) | write_failed(Text)
 
 fn read_contribution(issue: Path, file: Field) -> Text {

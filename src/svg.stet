@@ -12,34 +12,73 @@ const fonts = "'DejaVu Sans Mono', 'Liberation Mono', Menlo, 'Courier New', mono
 // The front cover's border is between the text and the strip that a copier can't print on.
 const border_inset = 800
 
+// One page's drawing. Its top left corner is at (x, y) on the sheet, and it may be turned half a
+// turn about that corner.
+data Half { parts: List<Html>, x: Int, y: Int, is_turned: Bool }
+
 pub fn draw(side: Side, magazine: Magazine, sheet: Sheet) -> Text {
+  // Each half of the sheet has the page that was chosen for it, the way up that was chosen.
+  claim any image(left, right, paper) returned drawn {
+    drawn == result
+      and paper == sheet
+      and identical(left.parts, page_parts(side.left_page, magazine, sheet))
+      and identical(right.parts, page_parts(side.right_page, magazine, sheet))
+      and left.covers(0, sheet)
+      and right.covers(sheet.width / 2, sheet)
+      and left.is_turned == side.is_upside_down
+      and right.is_turned == side.is_upside_down
+  }
+
   left = half(side.left_page, 0, side.is_upside_down, magazine, sheet)
   right = half(side.right_page, sheet.page_width(), side.is_upside_down, magazine, sheet)
+  image(left, right, sheet)
+}
+
+fn image(left: Half, right: Half, sheet: Sheet) -> Text {
   width = "{millimetres(sheet.width)}mm"
   height = "{millimetres(sheet.height)}mm"
-  image: Html = """
+  source: Html = """
     <svg xmlns="http://www.w3.org/2000/svg" width="{width}" height="{height}"
       viewBox="0 0 {sheet.width} {sheet.height}" font-family="{fonts}" xml:space="preserve">
     <rect width="{sheet.width}" height="{sheet.height}" fill="white"></rect>
-    {left}{right}</svg>
+    {group(left)}{group(right)}</svg>
 
     """
-  image.xml()
+  source.xml()
 }
 
 fn millimetres(length: Int) -> Text { "{length / 100}.{(length % 100).zero_pad(2)}" }
 
-fn half(number: Int, x: Int, is_upside_down: Bool, magazine: Magazine, sheet: Sheet) -> Html {
-  transform = if is_upside_down {
-    "translate({x + sheet.page_width()} {sheet.height}) rotate(180)"
-  } else {
-    "translate({x} 0)"
-  }
+fn half(number: Int, x: Int, is_upside_down: Bool, magazine: Magazine, sheet: Sheet) -> Half {
+  parts = page_parts(number, magazine, sheet)
+  if not is_upside_down { return Half { parts, x, y: 0, is_turned: false } }
+  Half { parts, x: x + sheet.page_width(), y: sheet.height, is_turned: true }
+}
 
-  "<g transform=\"{transform}\">\n{page_parts(number, magazine, sheet)}</g>\n"
+fn group(placed: Half) -> Html {
+  turn = if placed.is_turned { " rotate(180)" } else { "" }
+  "<g transform=\"translate({placed.x} {placed.y}){turn}\">\n{placed.parts}</g>\n"
 }
 
 fn page_parts(number: Int, magazine: Magazine, sheet: Sheet) -> List<Html> {
+  // It has each line of that page in its own row, and the page's frame. The only other parts are
+  // the front cover's border and the page number.
+  claim every row, line in magazine.pages[number - 1].lines {
+    if line.text != "" {
+      any part in result { identical(part, text(line, row, magazine.grid)) }
+    }
+  }
+
+  claim if magazine.pages[number - 1].frame is some(frame) {
+    any part in result { identical(part, picture_space(frame, magazine.grid, sheet)) }
+  }
+
+  claim result.size
+    == magazine.pages[number - 1].lines.count(line => line.text != "")
+      + Int(magazine.pages[number - 1].frame is not none)
+      + Int(number == 1)
+      + Int(magazine.shows_number(number))
+
   grid = magazine.grid
   page = magazine.pages[number - 1]
   var parts = List<Html>()
@@ -107,4 +146,11 @@ fn picture_space(frame: Frame, grid: Grid, sheet: Sheet) -> Html {
   }
 
   "<path d=\"{outline}\" fill=\"none\" stroke=\"black\" stroke-width=\"20\"></path>\n"
+}
+
+// The page's two opposite corners are those of the half of the sheet that begins at `left`.
+spec fn Half.covers(self, left: Int, sheet: Sheet) -> Bool {
+  way = if @is_turned { -1 } else { 1 }
+  (far_x, far_y) = (@x + way * (sheet.width / 2), @y + way * sheet.height)
+  min(@x, far_x) == left and min(@y, far_y) == 0
 }
