@@ -136,6 +136,14 @@ test "the instructions for two sheets, with spreads in and off the middle" with 
   })
 }
 
+test "the instructions give the page of a picture that isn't a spread" with scenarios {
+  with_issue(() => {
+    write_file("issue/zine.txt", "{list}\n[picture]\ntitle: Urn\n[filler picture]")
+    expect run_command("issue out").exit_code == 0
+    expect written("folding.txt").words().list().join(" ").contains("They go here: page 4; page 5.")
+  })
+}
+
 test "a single sheet of text needs no paste and no staples" with scenarios {
   with_issue(() => {
     expect run_command("issue out").exit_code == 0
@@ -209,6 +217,24 @@ test "a mistake is reported with its line, and nothing is written" with scenario
   })
 }
 
+test "a zine that can't be laid out is refused, and the last edition stays" with scenarios {
+  with_issue(() => {
+    expect run_command("issue out").exit_code == 0
+    before = all_written()
+    write_file("issue/long.txt", "la\n".repeat(30))
+    (source, message) = each(
+      (
+        "{list}\n[spread poem]\ntitle: La\nfile: long.txt",
+        "zine.txt:15: a spread has two pages, but this one needs 4",
+      ),
+      ("back: {"word ".repeat(40)}\n{list}", "zine.txt: 'back' doesn't fit on the back cover"),
+    )
+    write_file("issue/zine.txt", source)
+    expect run_command("issue out") == CommandResult { exit_code: 1, stderr: "zine: {message}\n" }
+    expect all_written() == before
+  })
+}
+
 test "a missing list, and help" with scenarios {
   with_issue(() => {
     expect run_command("issue/poems out") == CommandResult {
@@ -216,6 +242,7 @@ test "a missing list, and help" with scenarios {
       stderr: "zine: issue/poems/zine.txt: no such file or folder\n",
     }
 
+    expect run_command("issue").exit_code == 2
     expect run_command("--help").stdout.contains("ISSUE OUT")
   })
 }

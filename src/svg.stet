@@ -109,7 +109,8 @@ fn text(line: Line, row: Int, grid: Grid) -> Html {
 
   x = grid.left + offset
   size = grid.font_size * line.style.scale
-  baseline = margin + (row + 1) * grid.row_height - size * 3 / 10
+  descent = grid.font_size * 3 / 10 * line.style.scale  // This rounds as the row's height does.
+  baseline = margin + (row + 1) * grid.row_height - descent
   (weight, slant) = match line.style {
     :plain => ("normal", "normal")
     :italic => ("normal", "italic")
