@@ -81,10 +81,6 @@ proof fn last_line_grew(before: [Line], after: [Line], added: [u8]) {
     == without_dots(letters(before[last].text)) + added
 
   claim undotted(after) == undotted(before) + added
-
-  prove before == before[..last] + [before[last]] and after == before[..last] + [after[last]]
-  prove line_letters(before) == line_letters(before[..last]) + letters(before[last].text)
-  prove line_letters(after) == line_letters(before[..last]) + letters(after[last].text)
 }
 
 test "each title leads to its page number, and has its byline below" {

@@ -41,7 +41,6 @@ fn centred(lines: [Line], grid: Grid, if_too_long: Str) -> Page {
   if lines.size > grid.rows { fail Problem { line: none, message: if_too_long } }
   above = List.filled((grid.rows - lines.size) / 3, Line {})
   below = lines.map(line => Line { ..line, is_centred: true })
-  proof typeset.no_letters(above)
   proof flat_map_same(below, line => letters(line.text), lines, line => letters(line.text))
   Page { lines: above + below }
 }

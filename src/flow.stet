@@ -27,20 +27,10 @@ pub fn flow(blocks: [Block], rows: Rows) -> List<Page> {
 
   var pages: List<Page> = [Page {}]
   for done, block in blocks {
-    invariant pages.size >= 1 and every page in pages { page.lines.size <= rows }
     invariant inked(all_lines(pages)) == inked(block_lines(blocks[..done]))
-    invariant every at in 0..done {
-      if blocks[at].is_kept_together and blocks[at].lines.size <= rows {
-        is_whole_after(inked(block_lines(blocks[..at])), blocks[at].lines, pages)
-      }
-    }
-
-    invariant if done == 0 {
-      pages == [Page {}]
-    } else if blocks[0].lines.size >= 1 {
+    invariant if done == 0 { pages == [Page {}] }
+    invariant if done > 0 and blocks[0].lines.size >= 1 {
       pages[0].lines.first() == blocks[0].lines[0]
-    } else {
-      true
     }
 
     // Pages only grow, so a stanza that's whole on one stays whole.
@@ -129,8 +119,6 @@ fn extend_last(edit pages: List<Page>, lines: [Line]) {
   proved require pages.size >= 1
   claim all_lines(pages) == all_lines(old pages) + lines
 
-  spec last = pages.size - 1
-  prove pages == pages[..last] + [pages[last]]
   pages[pages.size - 1].lines.extend(lines)
 }
 
@@ -167,18 +155,7 @@ spec fn only_grew(before: [Page], after: [Page]) -> Bool {
     and is_at(before[last].lines, after[last], 0)
 }
 
-pub proof fn stays_whole(earlier: [Line], lines: [Line], before: [Page], after: [Page]) {
+proof fn stays_whole(earlier: [Line], lines: [Line], before: [Page], after: [Page]) {
   require only_grew(before, after)
   claim if is_whole_after(earlier, lines, before) { is_whole_after(earlier, lines, after) }
-
-  prove every index in 0..before.size {
-    every row: Int {
-      if comes_after(earlier, lines, before, index, row) {
-        comes_after(earlier, lines, after, index, row)
-      }
-    }
-  } by {
-    prove after[..index] == before[..index]
-    prove after[index].lines[..row] == before[index].lines[..row]
-  }
 }

@@ -70,11 +70,11 @@ fn groups(text: Str) -> List<List<Text>> {
   var found = List<List<Text>>(), follows_blank = true
   spec lines = text.lines()
   for done, line in text.lines() {
+    // The groups so far are those of the lines so far, though the last one may still grow.
     invariant found == between_blanks(lines[..done])
     invariant follows_blank == (done == 0 or is_blank_line(lines[done - 1]))
 
     proof one_more_line(lines[..done], line)
-    prove lines[..done + 1] == lines[..done] + [line]
     is_blank = unicode.trim(line).is_empty()
     if not is_blank {
       if follows_blank { found.push([]) }
@@ -133,12 +133,6 @@ fn verse_lines(typed: [Text], columns: wrap.Columns) -> List<Line> {
   lines = wrapped.map(line => Line { text: line })
   proof same_texts(lines, wrapped)
   spec each_wrapped = typed.map(line => wrap.verse(wrap.expand_tabs(line), columns))
-  proof flat_map_same(
-    typed,
-    line => wrap.verse(wrap.expand_tabs(line), columns),
-    each_wrapped,
-    texts => texts,
-  )
   proof one_row_each(each_wrapped)
   proof flat_map_twice(each_wrapped, texts => texts, line => letters(line))
   proof flat_map_same(each_wrapped, texts => all_letters(texts), typed, line => letters(line))
@@ -160,18 +154,13 @@ fn text_pages(piece: Piece, body: [Block], grid: Grid) -> List<Page> {
   var pages = flow.flow(blocks, grid.rows)
   spec flowed = pages
   spec head = blocks[0].lines
-  prove blocks == [blocks[0]] + body
-  prove block_lines(blocks) == head + block_lines(body)
-  proof empty_rows_have_no_letters(all_lines(pages))
   proof empty_rows_have_no_letters(block_lines(blocks))
-  prove line_letters(all_lines(pages)) == line_letters(head) + line_letters(block_lines(body))
   prove every at, stanza in body {
     if stanza.is_kept_together and stanza.lines.size <= grid.rows {
       flow.is_whole_after(inked(head + block_lines(body[..at])), stanza.lines, pages)
     }
   } by {
     prove blocks[at + 1] == stanza and blocks[..at + 1] == [blocks[0]] + body[..at]
-    prove block_lines(blocks[..at + 1]) == head + block_lines(body[..at])
   }
 
   match piece.role {
@@ -180,13 +169,12 @@ fn text_pages(piece: Piece, body: [Block], grid: Grid) -> List<Page> {
       if pages.size > 2 { fail too_long(piece, "a spread has two pages", pages.size) }
       if pages.size == 1 {
         pages.push(Page { frame: Frame { first_row: 0, rows: grid.rows, part: :whole } })
-        prove all_lines(pages) == all_lines(flowed)
+
+        // The added page moves no stanza.
         prove every at, stanza in body {
           if flow.is_whole_after(inked(head + block_lines(body[..at])), stanza.lines, flowed) {
             flow.is_whole_after(inked(head + block_lines(body[..at])), stanza.lines, pages)
           }
-        } by {
-          flow.stays_whole(inked(head + block_lines(body[..at])), stanza.lines, flowed, pages)
         }
       }
     }
@@ -221,7 +209,6 @@ fn picture_pages(piece: Piece, caption: Text?, grid: Grid) -> List<Page> {
   prove line_letters(above) == line_letters(heading(piece, grid))
   prove line_letters(below) == letters(caption else "")
   lines = above + List.filled(rows, Line {}) + below
-  prove line_letters(lines) == line_letters(heading(piece, grid)) + letters(caption else "")
   frame = Frame { first_row: above.size, rows, part: :whole }
   if piece.role != :spread { return [Page { lines, frame }] }
   [

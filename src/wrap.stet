@@ -25,7 +25,6 @@ pub fn verse(line: Str, columns: Columns) -> List<Text> {
 
   typed = line.trim_end()
   proof trimming_keeps_letters(line)
-  proof trimming_keeps_letters(typed)
   if unicode.display_width(typed) <= columns { return [typed] }
 
   words = typed.trim_start()
@@ -37,7 +36,6 @@ pub fn verse(line: Str, columns: Columns) -> List<Text> {
 pub fn expand_tabs(line: Str) -> Text {
   claim letters(result) == letters(line)
 
-  proof parts_rejoin(line, line.parts('\t'), "\t")
   proof joining_keeps_letters(line.parts('\t'), "\t")
   var expanded = "", padding = 0
   for part in line.split('\t') {
@@ -113,8 +111,6 @@ proof fn trimming_keeps_letters(text: Str) {
 
   start = text.size - text.trim_start().size
   end = text.trim_end().size
-  prove text.bytes == text.bytes[..start] + text.trim_start()
-  prove text.bytes == text.trim_end() + text.bytes[end..]
   spaces_have_no_letters(text.bytes[..start])
   spaces_have_no_letters(text.bytes[end..])
 }
@@ -123,10 +119,7 @@ pub proof fn joining_keeps_letters(parts: [[u8]], gap: [u8]) {
   require letters(gap) == []
   claim letters(parts.join(gap)) == parts.flat_map(part => letters(part))
 
-  if parts.size > 1 {
-    joining_keeps_letters(parts[..parts.size - 1], gap)
-    prove parts == parts[..parts.size - 1] + [parts[parts.size - 1]]
-  }
+  if parts.size > 1 { joining_keeps_letters(parts[..parts.size - 1], gap) }
 }
 
 proof fn words_have_all_letters(text: [u8]) {
@@ -137,7 +130,6 @@ proof fn words_have_all_letters(text: [u8]) {
   spaces_have_no_letters(text[..start])
   if start < text.size {
     end = text.word_end(start + 1)
-    prove text == text[..start] + text[start..end] + text[end..]
     words_have_all_letters(text[end..])
   }
 }

@@ -12,19 +12,15 @@ proof fn flat_map_twice<A: Exact, B: Exact, C: Exact>(
 proof fn same_texts(lines: [Line], texts: [Text]) {
   require lines.size == texts.size, every at, line in lines { line.text == texts[at] }
   claim line_letters(lines) == all_letters(texts)
-
-  flat_map_same(lines, line => letters(line.text), texts, text => letters(text))
 }
 
-pub proof fn no_letters(lines: [Line]) {
+proof fn no_letters(lines: [Line]) {
   require every line in lines { line.text == "" }
   claim line_letters(lines) == []
 }
 
 pub proof fn empty_rows_have_no_letters(lines: [Line]) {
   claim line_letters(inked(lines)) == line_letters(lines)
-
-  filter_flat_map(lines, line => line.text != "", line => letters(line.text))
 }
 
 proof fn blocks_have_the_text(blocks: [Block], text: Str) {
@@ -53,7 +49,6 @@ proof fn groups_have_every_line(lines: [Text]) {
 
   if lines.last() is some(line) {
     before = lines[..lines.size - 1]
-    prove lines == before + [line]
     groups_have_every_line(before)
     one_more_line(before, line)
     found = between_blanks(before)
@@ -73,8 +68,6 @@ proof fn one_more_line(lines: [Text], line: Text) {
   }
 
   one_more_part(lines, line)
-  parts = lines.split_where(each => is_blank_line(each))
-  prove parts == parts[..parts.size - 1] + [parts[parts.size - 1]]
 }
 
 proof fn one_more_part(lines: [Text], line: Text) {
