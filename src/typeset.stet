@@ -112,6 +112,10 @@ pub fn stanzas(text: Str, grid: Grid) -> List<Block> {
     result[at].is_kept_together and line_letters(result[at].lines) == all_letters(typed)
   }
 
+  claim every at, typed in typed_groups(text) {
+    result[at].lines == verse_lines(typed, grid.columns)
+  }
+
   blocks = groups(text)
     .map(typed => Block { lines: verse_lines(typed, grid.columns), is_kept_together: true })
   proof blocks_have_the_text(blocks, text)

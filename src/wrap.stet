@@ -35,11 +35,19 @@ pub fn verse(line: Str, columns: Columns) -> List<Text> {
 // Replaces each tab with spaces up to the next multiple of four columns.
 pub fn expand_tabs(line: Str) -> Text {
   claim letters(result) == letters(line)
+  claim if not line.has('\t') { result == line }
 
   proof joining_keeps_letters(line.parts('\t'), "\t")
   var expanded = "", padding = 0
   for part in line.split('\t') {
     invariant letters(expanded) + _rest.remaining().flat_map(each => letters(each)) == letters(line)
+    invariant if not line.has('\t') {
+      if _rest.remaining().size == 0 {
+        expanded == line
+      } else {
+        expanded == "" and padding == 0 and _rest.remaining() == [line.bytes]
+      }
+    }
 
     proof spaces_have_no_letters(" ".repeat(padding))
     expanded.add(" ".repeat(padding))
