@@ -88,6 +88,11 @@ test "a name that's part of its owner's byline may be printed" {
   expect refusal("{source}Jo") == "this title would print the private detail on line 7"
 }
 
+test "initials that happen to spell a name don't give it away" {
+  source = "{settings}[story]\ntitle: T\nfile: love,/Ed\n[contributor e]\nname: Ed\nbyline: E. D."
+  expect refusal(source) == "this text would print the private detail on line 8"
+}
+
 fn refusal(source: Str) -> Text? {
   _ = parsed(source) catch problem { return problem.message }
   none
