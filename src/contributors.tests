@@ -31,3 +31,24 @@ test "a contributor needs a byline and an id of their own" {
   expect roster("{two}\n[contributor SAM]\nbyline: S") fails Problem { line: 6, .. }
   expect roster("[contributor a,b]\nbyline: S") fails Problem { line: 1, .. }
 }
+
+table Gap | text: Str {
+  nothing | ""
+  space   | " "
+  dot     | "."
+  initial | ". "
+  hyphen  | "-"
+}
+
+test "a name is public just when its owner's byline has it as a word" (gaps: [Gap; 5]) {
+  // The byline has the letters of "A Joan B", with any of the gaps between them.
+  var byline = "A"
+  for at, letter in ["J", "o", "a", "n", "B"] { byline.add("{gaps[at].text}{letter}") }
+
+  people = roster("[contributor j]\nname: Joan\nbyline: {byline}")
+  if gaps.map(gap => gap == :nothing) == [false, true, true, true, false] {
+    people.check_printable("love, Joan", "this text", none)
+  } else {
+    expect people.check_printable("love, Joan", "this text", none) fails Problem { .. }
+  }
+}
