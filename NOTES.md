@@ -31,7 +31,7 @@
 - An empty contribution is refused, and so are control characters and text-direction marks.
 - A zine needs at least one piece that isn't a filler. A piece with no `by` has no byline.
 - Private details are matched as whole words, ignoring case, accents, spacing and punctuation. One
-  that's part of its owner's byline isn't private. Bylines themselves aren't searched.
+  that's in its owner's byline, word for word, isn't private. Bylines themselves aren't searched.
 - A `file` has to be inside the issue's folder, and can't be a link that leaves it.
 - OUT's parent has to exist, and OUT can't be a link or `.`.
 - A run replaces all of OUT. It refuses if a file there was added or edited, which it tells from the

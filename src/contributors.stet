@@ -41,9 +41,9 @@ pub fn Roster.add(edit self, id: Str, section: Section) {
   )
   @bylines[id] = Byline { text: chosen.value }
 
-  // What they've chosen to put in their byline isn't private.
+  // What they've chosen to put in their byline isn't private. Initials that spell it don't count.
   for detail in section.all("name") + section.all("contact") {
-    if not phrases.contains(chosen.value, detail.value) {
+    if not phrases.has_words(chosen.value, detail.value) {
       @private_details.add(detail.value, detail.line)
     }
   }

@@ -27,10 +27,14 @@ pub fn Phrases.find(self, text: Str) -> Int? {
   none
 }
 
-pub fn contains(text: Str, phrase: Str) -> Bool {
-  var only = Phrases.new()
-  only.add(phrase, 0)
-  only.find(text) is not none
+// Whether `text` has the phrase word for word. Unlike `find`, this doesn't run words together.
+pub fn has_words(text: Str, phrase: Str) -> Bool {
+  (found, wanted) = (words(text), words(phrase))
+  for start in 0..found.size {
+    if found[start..].first_items(wanted.size) == wanted { return true }
+  }
+
+  false
 }
 
 // Returns the runs of letters and digits, in lower case and without accents. Each wide character is
@@ -49,17 +53,4 @@ fn words(text: Str) -> List<Text> {
   }
 
   found
-}
-
-test "a phrase is found however it's written" {
-  expect contains("love,\nZOE\n  O’NEILL's cat", "Zoë O'Neill")
-  expect contains("ring 07700-900123.", "07700 900 123")
-  expect contains("(Sam@Example.org)", "sam@example.org")
-  expect contains("私は山田花子です", "山田 花子")
-}
-
-test "part of a word or of a phrase doesn't count" {
-  expect not contains("the same samba", "Sam")
-  expect not contains("Zoe and O'Neill", "Zoe O'Neill")
-  expect not contains("a - b", "-")
 }
