@@ -93,6 +93,21 @@ test "initials that happen to spell a name don't give it away" {
   expect refusal(source) == "this text would print the private detail on line 8"
 }
 
+test "a signature is refused though it isn't typed as the name was" {
+  (name, signature) = each(
+    ("Michal Nowak", "Michał Nowak"),
+    ("Søren Berg", "Soren Berg"),
+    ("Ayşe Yıldız", "AYŞE YILDIZ"),
+    ("Zoe O'Neill", "Zoe O\u{2bc}Neill"),
+    ("Sam Okafor", "Sam Okafor¹"),
+    ("Sam Okafor", "by\u{200b}Sam Okafor"),
+    ("محمد", "مـحـمـد"),
+    ("สมชาย", "ผมชื่อสมชายครับ"),
+  )
+  source = "{settings}[poem]\ntitle: T\nfile: {signature}\n[contributor a]\nname: {name}\nbyline: B"
+  expect refusal(source) == "this text would print the private detail on line 8"
+}
+
 fn refusal(source: Str) -> Text? {
   _ = parsed(source) catch problem { return problem.message }
   none
