@@ -1,3 +1,5 @@
+import unicode
+
 fn contains(text: Str, phrase: Str) -> Bool {
   var only = Phrases.new()
   only.add(phrase, 0)
@@ -15,4 +17,78 @@ test "part of a word or of a phrase doesn't count" {
   expect not contains("the same samba", "Sam")
   expect not contains("Zoe and O'Neill", "Zoe O'Neill")
   expect not contains("a - b", "-")
+}
+
+fn chars_where(is_wanted: fn(Char) -> Bool) -> List<Char> {
+  var found = List<Char>()
+  for code in 0..0xf0000 {
+    char = Char.of(u32(code)) else continue
+    if unicode.category(char) != :unassigned and is_wanted(char) { found.push(char) }
+  }
+
+  found
+}
+
+fn is_spelling(char: Char) -> Bool {
+  unicode.category(char).label is "Lu" | "Ll" | "Lt" | "Lo" | "Mn" | "Mc" | "Me" | "Nd"
+    and not unicode.is_default_ignorable(char)
+}
+
+test "no sign, and nothing invisible, hides a name that it's next to" {
+  hiding = chars_where(char => not is_spelling(char) and not contains("by{char}Sam{char}x", "Sam"))
+  expect hiding == []
+}
+
+test "a name is found in capitals, whatever its letters" {
+  hiding = chars_where(
+    char => unicode.is_lower(char) and not contains(unicode.upper("a{char}a"), "a{char}a")
+  )
+  expect hiding == []
+}
+
+// The letters that Europe's alphabets and Vietnamese add to ours, and how they're typed without.
+const plain_spellings: List<(Text, Text)> = [
+  ("áàâäãåāăąảạấầẩẫậắằẳẵặ", "a"),
+  ("æ", "ae"),
+  ("çćčċ", "c"),
+  ("ďđð", "d"),
+  ("éèêëēėęěẻẽẹếềểễệə", "e"),
+  ("ğģġ", "g"),
+  ("ħ", "h"),
+  ("íìîïīįıỉĩị", "i"),
+  ("ķ", "k"),
+  ("łĺľļŀ", "l"),
+  ("ñńňņŋ", "n"),
+  ("óòôöõøőơỏọốồổỗộớờởỡợ", "o"),
+  ("œ", "oe"),
+  ("ŕř", "r"),
+  ("śšşș", "s"),
+  ("ß", "ss"),
+  ("ťţțŧ", "t"),
+  ("þ", "th"),
+  ("úùûüūůűųưủũụứừửữự", "u"),
+  ("ŵẁẃẅ", "w"),
+  ("ýŷÿỳỷỹỵ", "y"),
+  ("źżž", "z"),
+]
+
+test "a name is found with its accents or without" {
+  for (letters, plain) in plain_spellings {
+    for letter in letters.chars {
+      (accented, typed) = ("Ma{letter}a", "Ma{plain}a")
+      expect contains(accented, typed) and contains(typed, accented)
+      expect contains(unicode.upper(accented), typed)
+    }
+  }
+}
+
+test "a name is found anywhere in a script that has no spaces" {
+  script = each("han", "hiragana", "katakana", "thai", "lao", "khmer", "myanmar")
+  hiding = chars_where(char => {
+    unicode.script(char).name == script
+      and unicode.category(char) == :other_letter
+      and not contains("{char}".repeat(4), "{char}".repeat(2))
+  })
+
+  expect hiding == []
 }
