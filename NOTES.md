@@ -30,8 +30,9 @@
 - A spread or a filler that's too long, or a cover or a caption that doesn't fit, is refused.
 - An empty contribution is refused, and so are control characters and text-direction marks.
 - A zine needs at least one piece that isn't a filler. A piece with no `by` has no byline.
-- Private details are matched as whole words, ignoring case, accents, spacing and punctuation. One
-  that's in its owner's byline, word for word, isn't private. Bylines themselves aren't searched.
+- Private details are matched as whole words, ignoring case, accents, spacing and punctuation. In a
+  script with no spaces, such as Chinese or Thai, they're matched anywhere.
+- A detail that's in its owner's byline, word for word, isn't private. Bylines aren't searched.
 - A `file` has to be inside the issue's folder, and can't be a link that leaves it.
 - OUT's parent has to exist, and OUT can't be a link or `.`.
 - A run replaces all of OUT. It refuses if a file there was added or edited, which it tells from the

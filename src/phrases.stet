@@ -1,4 +1,5 @@
 // Looks for names and contact details in text, however they're capitalised, accented or spaced.
+import text_search
 import unicode
 
 // Each phrase is kept as its words run together, so "O'Neill" matches "ONeill" and "O Neill".
@@ -37,20 +38,57 @@ pub fn has_words(text: Str, phrase: Str) -> Bool {
   false
 }
 
-// Returns the runs of letters and digits, in lower case and without accents. Each wide character is
-// a word, since Chinese and Japanese have no spaces.
+// Returns the runs of letters and digits, in lower case and without accents. In a script that has
+// no spaces, each character is a word.
 fn words(text: Str) -> List<Text> {
   var found = List<Text>(), is_in_word = false
-  for char in unicode.fold_full(unicode.nfkd(text)).chars {
-    width = unicode.char_width(char)
-    if unicode.is_letter(char) or unicode.is_digit(char) {
-      if not is_in_word or width == 2 { found.push("") }
-      found[found.size - 1].push_char(char)
-      is_in_word = width < 2
-    } else if char.is_space() or width > 0 {
-      is_in_word = false
+  for char in fold(set_signs_apart(text)).chars {
+    match role(char) {
+      :letter => {
+        if not is_in_word { found.push("") }
+        found[found.size - 1].push_char(char)
+        is_in_word = true
+      }
+      :word => {
+        found.push("{char}")
+        is_in_word = false
+      }
+      :accent => {}
+      :sign => is_in_word = false
     }
   }
 
   found
+}
+
+// Folding turns some signs, such as ¹ and ™, into digits and letters. Those mustn't join the word
+// before, but they're kept, since a name can be written in them.
+fn set_signs_apart(text: Str) -> Text {
+  var spaced = ""
+  for char in text.chars {
+    if role(char) == :sign { spaced.add(" {char} ") } else { spaced.push_char(char) }
+  }
+
+  spaced
+}
+
+// Unicode's normal forms don't take apart such letters as ł and ø, but `text_search` does.
+fn fold(text: Str) -> Text {
+  text_search.fold(unicode.fold_full(unicode.nfkd(text))).replace("þ", "th")
+}
+
+type Role = letter | word | accent | sign
+
+fn role(char: Char) -> Role {
+  if unicode.is_default_ignorable(char) { return :sign }
+  is_unspaced =
+    unicode.char_width(char) == 2 or unicode.script(char) is :thai | :lao | :khmer | :myanmar
+  match unicode.category(char) {
+    :uppercase_letter | :lowercase_letter | :titlecase_letter | :other_letter
+      | :decimal_number => if is_unspaced { :word } else { :letter }
+    :nonspacing_mark | :enclosing_mark => if is_unspaced { :word } else { :accent }
+    // A narrow one is punctuation, as ʼ is, or is raised, as ᵃ is.
+    :modifier_letter => if is_unspaced { :word } else { :sign }
+    else => :sign
+  }
 }

@@ -17,6 +17,7 @@ test "part of a word or of a phrase doesn't count" {
   expect not contains("the same samba", "Sam")
   expect not contains("Zoe and O'Neill", "Zoe O'Neill")
   expect not contains("a - b", "-")
+  expect not contains("ミルク", "ルーク")
 }
 
 fn chars_where(is_wanted: fn(Char) -> Bool) -> List<Char> {
