@@ -108,6 +108,12 @@ test "a signature is refused though it isn't typed as the name was" {
   expect refusal(source) == "this text would print the private detail on line 8"
 }
 
+test "a text that doesn't have the name isn't refused" {
+  (name, text) = each(("Tim", "I can't. I'm sorry."), ("राम", "प्यारे मित्र"))
+  source = "{settings}[poem]\ntitle: T\nfile: {text}\n[contributor a]\nname: {name}\nbyline: B"
+  expect refusal(source) is none
+}
+
 fn refusal(source: Str) -> Text? {
   _ = parsed(source) catch problem { return problem.message }
   none
