@@ -93,3 +93,25 @@ test "a name is found anywhere in a script that has no spaces" {
 
   expect hiding == []
 }
+
+test "a name doesn't begin at the end of a contraction" {
+  apostrophe = each("'", "’", "\u{2bc}", "´")
+  ending = each("t", "s", "d", "m", "ll", "re", "ve")
+  expect not contains("we{apostrophe}{ending} in a", "{ending}ina")
+  expect not contains(unicode.upper("we{apostrophe}{ending} in a"), "{ending}ina")
+
+  // But it may follow an apostrophe, be quoted, or have such an ending of its own.
+  expect contains("d{apostrophe}{ending}ina", "{ending}ina")
+  expect contains("by {apostrophe}{ending} ina{apostrophe}", "{ending}ina")
+  expect contains("Tina{apostrophe}{ending}", "Tina")
+  expect contains("Tina{apostrophe}{ending}", "Tina{apostrophe}{ending}")
+}
+
+test "a vowel sign is part of a name's spelling" {
+  ignored =
+    chars_where(char => unicode.category(char) == :spacing_mark and contains("र{char}म", "रम"))
+  missed = chars_where(
+    char => unicode.category(char) == :spacing_mark and not contains("र{char}म{char}", "र{char}म")
+  )
+  expect ignored == [] and missed == []
+}
