@@ -5,10 +5,15 @@ import unicode
 // Each phrase is kept as its words run together, so "O'Neill" matches "ONeill" and "O Neill".
 pub type Phrases { ids: Map<Text, Int> = Map(), longest: Int = 0 }
 
+data Word { text: Text = "", follows_apostrophe: Bool = false }
+
+// "I can't. I'm sorry" doesn't have the name Tim in it.
+const contraction_endings: List<Text> = ["t", "s", "d", "m", "ll", "re", "ve"]
+
 pub fn Phrases.new() -> Phrases { Phrases {} }
 
 pub fn Phrases.add(edit self, phrase: Str, id: Int) {
-  key = words(phrase).join("")
+  key = spellings(phrase).join("")
   @longest = max(@longest, key.size)
   @ids[key] = id
 }
@@ -16,11 +21,13 @@ pub fn Phrases.add(edit self, phrase: Str, id: Int) {
 // Returns the id of the first phrase that's in `text` as whole words.
 pub fn Phrases.find(self, text: Str) -> Int? {
   found = words(text)
-  for start in 0..found.size {
+  for start, first in found {
+    if first.follows_apostrophe and contraction_endings.has(first.text) { continue }
+
     var key = ""
     for word in found[start..] {
-      if key.size + word.size > @longest { break }
-      key.add(word)
+      if key.size + word.text.size > @longest { break }
+      key.add(word.text)
       if @ids.get(key) is some(id) { return id }
     }
   }
@@ -30,7 +37,7 @@ pub fn Phrases.find(self, text: Str) -> Int? {
 
 // Whether `text` has the phrase word for word. Unlike `find`, this doesn't run words together.
 pub fn has_words(text: Str, phrase: Str) -> Bool {
-  (found, wanted) = (words(text), words(phrase))
+  (found, wanted) = (spellings(text), spellings(phrase))
   for start in 0..found.size {
     if found[start..].first_items(wanted.size) == wanted { return true }
   }
@@ -38,23 +45,27 @@ pub fn has_words(text: Str, phrase: Str) -> Bool {
   false
 }
 
+fn spellings(text: Str) -> List<Text> { words(text).map(word => word.text) }
+
 // Returns the runs of letters and digits, in lower case and without accents. In a script that has
 // no spaces, each character is a word.
-fn words(text: Str) -> List<Text> {
-  var found = List<Text>(), is_in_word = false
+fn words(text: Str) -> List<Word> {
+  var found = List<Word>(), last: Role = :sign
   for char in fold(set_signs_apart(text)).chars {
     match role(char) {
       :letter => {
-        if not is_in_word { found.push("") }
-        found[found.size - 1].push_char(char)
-        is_in_word = true
+        if last != :letter { found.push(Word { follows_apostrophe: last == :apostrophe }) }
+        found[found.size - 1].text.push_char(char)
+        last = :letter
       }
       :word => {
-        found.push("{char}")
-        is_in_word = false
+        found.push(Word { text: "{char}" })
+        last = :word
       }
       :accent => {}
-      :sign => is_in_word = false
+      // One that doesn't follow a letter is a quotation mark.
+      :apostrophe => last = if last == :letter { :apostrophe } else { :sign }
+      :sign => last = :sign
     }
   }
 
@@ -66,7 +77,11 @@ fn words(text: Str) -> List<Text> {
 fn set_signs_apart(text: Str) -> Text {
   var spaced = ""
   for char in text.chars {
-    if role(char) == :sign { spaced.add(" {char} ") } else { spaced.push_char(char) }
+    match role(char) {
+      :sign => spaced.add(" {char} ")
+      :apostrophe => spaced.add("'")  // Folding would turn ´ into a space.
+      :letter | :word | :accent => spaced.push_char(char)
+    }
   }
 
   spaced
@@ -77,9 +92,10 @@ fn fold(text: Str) -> Text {
   text_search.fold(unicode.fold_full(unicode.nfkd(text))).replace("þ", "th")
 }
 
-type Role = letter | word | accent | sign
+type Role = letter | word | accent | apostrophe | sign
 
 fn role(char: Char) -> Role {
+  if char is '\'' | '’' | 'ʼ' | '´' { return :apostrophe }
   if unicode.is_default_ignorable(char) { return :sign }
   is_unspaced =
     unicode.char_width(char) == 2 or unicode.script(char) is :thai | :lao | :khmer | :myanmar
@@ -87,7 +103,9 @@ fn role(char: Char) -> Role {
     :uppercase_letter | :lowercase_letter | :titlecase_letter | :other_letter
       | :decimal_number => if is_unspaced { :word } else { :letter }
     :nonspacing_mark | :enclosing_mark => if is_unspaced { :word } else { :accent }
-    // A narrow one is punctuation, as ʼ is, or is raised, as ᵃ is.
+    // A vowel sign, as in Hindi. A name may end at one, since Bengali and others join endings on.
+    :spacing_mark => :word
+    // A narrow one is punctuation, as ʻ is, or is raised, as ᵃ is.
     :modifier_letter => if is_unspaced { :word } else { :sign }
     else => :sign
   }
