@@ -21,6 +21,14 @@ test "a stanza that just fits a page isn't split, even to keep it with its title
   expect texts(set(:ordinary, :poem("1\n2\n3\n4\n5\n6\n7\n8\n9"))) == ["T", "1/2/3/4/5/6/7/8/9"]
 }
 
+test "a line that only looks empty still ends a stanza or a paragraph" {
+  // Web pages and phone apps put these on their empty lines.
+  gap = each("\u{200b}", "\u{feff}", "\u{2063}", "\u{2800}", "\u{3164}", " \u{200b}\u{a0}")
+  expect texts(set(:ordinary, :poem("1\n2\n3\n4\n5\n{gap}\na\nb\nc\nd\ne")))
+    == ["T//1/2/3/4/5", "a/b/c/d/e"]
+  expect texts(set(:ordinary, :story("one\n{gap}\ntwo"))) == ["T//one//two"]
+}
+
 test "a stanza is measured after its lines are wrapped" {
   expect texts(set(:ordinary, :poem("1\n2\n3\n4\n\na\nthis line is too wide")))
     == ["T//1/2/3/4", "a/this line is/  too wide"]

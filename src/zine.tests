@@ -63,6 +63,10 @@ test "a bad piece is refused" {
   }
 }
 
+test "a contribution with nothing to see is empty" {
+  expect refusal("{settings}[poem]\ntitle: T\nfile: \u{200b}/") == "\u{200b}/ is empty"
+}
+
 test "fillers alone don't make a zine" {
   expect parsed("{settings}[filler picture]") fails Problem { line: none, .. }
 }
