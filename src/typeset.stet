@@ -247,7 +247,11 @@ spec fn between_blanks(lines: [Text]) -> [[Text]] {
   lines.split_where(line => is_blank_line(line)).filter(group => group.size > 0)
 }
 
-spec fn is_blank_line(line: Str) -> Bool { unicode.trim(line).is_empty() }
+// The contributor sees nothing on it. U+2800 is a braille cell with no dots.
+spec fn is_blank_line(line: Str) -> Bool {
+  line.char_list()
+    .all(char => char.is_space() or unicode.is_default_ignorable(char) or char == '\u{2800}')
+}
 
 // Each stanza that fits is whole on one page, straight after the heading and the earlier stanzas.
 pub spec fn keeps_whole(head: [Line], verses: [Block], rows: Int, pages: [Page]) -> Bool {
