@@ -1,6 +1,8 @@
 // Reads the syntax of the editor's list: `[headings]`, each followed by `key: value` lines.
 import unicode
 
+const empty_braille_cell = '\u{2800}'
+
 // Something that the editor has to mend. The line is a line of the list.
 pub data Problem { line: Int?, message: Text }
 
@@ -47,6 +49,13 @@ pub fn unprintable(text: Str) -> Text? {
   }
 
   none
+}
+
+// Whether there's nothing to see. Web pages and phone apps put invisible characters on empty lines.
+pub fn looks_blank(text: Str) -> Bool { text.char_list().all(char => is_invisible(char)) }
+
+fn is_invisible(char: Char) -> Bool {
+  char.is_space() or unicode.is_default_ignorable(char) or char == empty_braille_cell
 }
 
 pub fn Field.problem(self, message: Str) -> Problem { Problem { line: @line, message } }

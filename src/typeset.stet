@@ -75,7 +75,7 @@ fn groups(text: Str) -> List<List<Text>> {
     invariant follows_blank == (done == 0 or is_blank_line(lines[done - 1]))
 
     proof one_more_line(lines[..done], line)
-    is_blank = unicode.trim(line).is_empty()
+    is_blank = sections.looks_blank(line)
     if not is_blank {
       if follows_blank { found.push([]) }
       found[found.size - 1].push(line)

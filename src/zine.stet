@@ -1,5 +1,4 @@
 // What the editor's list describes. A Zine has all that gets printed, and no private details.
-import unicode
 import ./contributors { Byline, Roster }
 import ./folding { Flip }
 import ./paper { Points, Sheet }
@@ -179,7 +178,7 @@ fn load(file: Field, read_text: fn(Field) -> Text fails Problem) -> Text {
   }
 
   text = lines.join("\n")
-  if unicode.trim(text).is_empty() { fail file.problem("{file.value} is empty") }
+  if sections.looks_blank(text) { fail file.problem("{file.value} is empty") }
   text
 }
 
