@@ -107,6 +107,11 @@ test "a name doesn't begin at the end of a contraction" {
   expect contains("Tina{apostrophe}{ending}", "Tina{apostrophe}{ending}")
 }
 
+test "an initial isn't taken for the end of a contraction" {
+  name = each("T. S. Smith", "D'Arcy", "M Okafor")
+  expect contains("photo d'{name}", name)
+}
+
 test "a vowel sign is part of a name's spelling" {
   ignored =
     chars_where(char => unicode.category(char) == :spacing_mark and contains("र{char}म", "रम"))
