@@ -32,7 +32,8 @@
 - A zine needs at least one piece that isn't a filler. A piece with no `by` has no byline.
 - Private details are matched as whole words, ignoring case, accents, spacing and punctuation. In a
   script with no spaces, such as Chinese or Thai, they're matched anywhere. A match may begin or end
-  at a vowel sign, as in Hindi or Bengali, but can't begin at the end of a contraction, as in "can't".
+  at a vowel sign, as in Hindi or Bengali, but doesn't borrow the end of a contraction: "can't. I'm"
+  isn't Tim.
 - A detail that's in its owner's byline, word for word, isn't private. Bylines aren't searched.
 - A `file` has to be inside the issue's folder, and can't be a link that leaves it.
 - OUT's parent has to exist, and OUT can't be a link or `.`.

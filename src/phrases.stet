@@ -3,17 +3,20 @@ import text_search
 import unicode
 
 // Each phrase is kept as its words run together, so "O'Neill" matches "ONeill" and "O Neill".
-pub type Phrases { ids: Map<Text, Int> = Map(), longest: Int = 0 }
+pub type Phrases { ids: Map<Text, Int> = Map(), with_initial: Set<Text> = Set(), longest: Int = 0 }
 
 data Word { text: Text = "", follows_apostrophe: Bool = false }
 
-// "I can't. I'm sorry" doesn't have the name Tim in it.
+// "I can't. I'm sorry" doesn't have the name Tim in it. Only a phrase that begins with one of these
+// as a word, as "T. Smith" does, can be found starting at one.
 const contraction_endings: List<Text> = ["t", "s", "d", "m", "ll", "re", "ve"]
 
 pub fn Phrases.new() -> Phrases { Phrases {} }
 
 pub fn Phrases.add(edit self, phrase: Str, id: Int) {
-  key = spellings(phrase).join("")
+  parts = spellings(phrase)
+  key = parts.join("")
+  if parts.first() is some(first) and contraction_endings.has(first) { @with_initial.add(key) }
   @longest = max(@longest, key.size)
   @ids[key] = id
 }
@@ -22,13 +25,12 @@ pub fn Phrases.add(edit self, phrase: Str, id: Int) {
 pub fn Phrases.find(self, text: Str) -> Int? {
   found = words(text)
   for start, first in found {
-    if first.follows_apostrophe and contraction_endings.has(first.text) { continue }
-
+    is_ending = first.follows_apostrophe and contraction_endings.has(first.text)
     var key = ""
     for word in found[start..] {
       if key.size + word.text.size > @longest { break }
       key.add(word.text)
-      if @ids.get(key) is some(id) { return id }
+      if @ids.get(key) is some(id) and (not is_ending or @with_initial.has(key)) { return id }
     }
   }
 
