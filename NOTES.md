@@ -6,6 +6,20 @@
 - **What if a contributor's private name is in the text of a piece,** as in a signed story? The spec
   says that only the byline is printed, so the zine is refused until the editor deals with it.
 - **Do fillers go in the contents list?** They don't: they come and go as the page count changes.
+- **Should part of a private name be refused too?** Each line is looked for whole. So with only
+  `name: Samira Okafor`, "Samira" and "Samira J. Okafor" are printed, and `contact: 07700 900123`
+  doesn't stop "+44 7700 900123". Looking for each word would stop the names, but would also refuse
+  every "may" for a May Smith. A warning could do it without refusing.
+- **Should a byline be searched for private details?** It isn't, since one member's byline may be
+  another's private first name. So `byline: Sam Okafor's wife` is printed though Sam's name is
+  private, and so is all of `byline: Tempest # really Sam Okafor`. The alternative is to refuse a
+  byline that has someone else's detail, or a " #".
+- **Should a one-word name be found across a space?** It is, so that "Mary Anne" can't hide Maryanne.
+  But `name: Isa` refuses any text with "is a", and the message names the piece and not the place.
+  The alternative is to let such text through, or to say which words matched.
+- **May a file that's saved into OUT during a run be lost?** It can be, with no warning, if it comes
+  after OUT was checked: some 30 ms for 400 pages, and longer on a slow disk. To close that, the
+  program would need to write beside OUT, and keep the old folder until it has checked it again.
 
 ## Rules that must always hold
 1. Folding and nesting the sheets gives every page once, upright and in order.
@@ -15,7 +29,7 @@
 5. Every word of every listed piece is printed, in order, and inside the margins.
 6. The contents list gives the page on which each piece really starts.
 7. The output folder holds one whole edition, with no sheet left from an earlier one, and none of
-   my own files is overwritten.
+   the editor's files that were there when the run began is overwritten.
 
 ## Other rules
 - Page 1 is the front cover, the contents start on page 2, and the last page is the back cover.
@@ -36,6 +50,6 @@
   isn't Tim.
 - A detail that's in its owner's byline, word for word, isn't private. Bylines aren't searched.
 - A `file` has to be inside the issue's folder, and can't be a link that leaves it.
-- OUT's parent has to exist, and OUT can't be a link or `.`.
+- OUT's parent has to exist, and OUT can't be a link, `.`, or another user's or group's folder.
 - A run replaces all of OUT. It refuses if a file there was added or edited, which it tells from the
   checksums in OUT/.made-by-zine. A file manager's .DS_Store or Thumbs.db doesn't count.
