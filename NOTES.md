@@ -1,11 +1,6 @@
 # Notes
 
 ## Open questions about the spec
-- **Which fold?** The spec says "folded and stapled" and "nesting". Each sheet is folded once, so it
-  carries four pages. There is no quarter-fold or one-sheet cut zine.
-- **What if a contributor's private name is in the text of a piece,** as in a signed story? The spec
-  says that only the byline is printed, so the zine is refused until the editor deals with it.
-- **Do fillers go in the contents list?** They don't: they come and go as the page count changes.
 - **Should part of a private name be refused too?** Each line is looked for whole. So with only
   `name: Samira Okafor`, "Samira" and "Samira J. Okafor" are printed, and `contact: 07700 900123`
   doesn't stop "+44 7700 900123". Looking for each word would stop the names, but would also refuse
@@ -14,12 +9,6 @@
   another's private first name. So `byline: Sam Okafor's wife` is printed though Sam's name is
   private, and so is all of `byline: Tempest # really Sam Okafor`. The alternative is to refuse a
   byline that has someone else's detail, or a " #".
-- **Should a one-word name be found across a space?** It is, so that "Mary Anne" can't hide Maryanne.
-  But `name: Isa` refuses any text with "is a", and the message names the piece and not the place.
-  The alternative is to let such text through, or to say which words matched.
-- **May a file that's saved into OUT during a run be lost?** It can be, with no warning, if it comes
-  after OUT was checked: some 30 ms for 400 pages, and longer on a slow disk. To close that, the
-  program would need to write beside OUT, and keep the old folder until it has checked it again.
 
 ## Rules that must always hold
 1. Folding and nesting the sheets gives every page once, upright and in order.
@@ -32,8 +21,10 @@
    the editor's files that were there when the run began is overwritten.
 
 ## Other rules
+- Each sheet is folded once, so it carries four pages.
 - Page 1 is the front cover, the contents start on page 2, and the last page is the back cover.
 - Spare pages fall just before a spread, or just before the back cover. Fillers never add a sheet.
+- Fillers stay out of the contents list.
 - Covers and blank pages have no page number.
 - A stanza is measured after wrapping. If it fits on a page but not under its title, the title stays
   on a page alone. A stanza that's taller than a page is split.
@@ -44,6 +35,8 @@
 - A spread or a filler that's too long, or a cover or a caption that doesn't fit, is refused.
 - An empty contribution is refused, and so are control characters and text-direction marks.
 - A zine needs at least one piece that isn't a filler. A piece with no `by` has no byline.
+- A whole private detail in a text refuses the zine, even a one-word name across a space: "is a"
+  for `name: Isa`.
 - Private details are matched as whole words, ignoring case, accents, spacing and punctuation. In a
   script with no spaces, such as Chinese or Thai, they're matched anywhere. A match may begin or end
   at a vowel sign, as in Hindi or Bengali, but doesn't borrow the end of a contraction: "can't. I'm"
@@ -53,3 +46,4 @@
 - OUT's parent has to exist, and OUT can't be a link, `.`, or another user's or group's folder.
 - A run replaces all of OUT. It refuses if a file there was added or edited, which it tells from the
   checksums in OUT/.made-by-zine. A file manager's .DS_Store or Thumbs.db doesn't count.
+- A file that's saved into OUT during a run may be lost, with no warning.
