@@ -318,3 +318,41 @@ test "any text, anywhere in the list or a piece, is printed or refused" (at: u16
     () => make("{source[..cut]}{text}{source[cut..]}", rain) + make(source, text),
   )
 }
+
+// Runs on a list whose line 4 is `[contributor sam]`, and whose line 5 is the first of `rest`.
+fn run_with_sam(rest: Str, story: Str) -> CommandResult {
+  write_file(
+    "issue/zine.txt",
+    "title: Crumbs\nsheet: A4\nflip: short edge\n[contributor sam]\n{rest}",
+  )
+  write_file("issue/s.txt", story)
+  run_command("issue out")
+}
+
+const sams_story = "[story]\ntitle: One\nby: sam\nfile: s.txt\n"
+
+fn refused(message: Str) -> CommandResult {
+  CommandResult { exit_code: 1, stderr: "zine: {message}\n" }
+}
+
+test "a note on a contributor's line is refused, and isn't repeated" with scenarios {
+  with_issue(() => {
+    (details, story, line) = each(
+      ("byline: Tempest # really Sam Okafor\nname: Sam Okafor", "Hello.\n", 5),
+      ("byline: Tempest\nname: Sam Okafor  # not out at work", "Hello.\n\nSam Okafor\n", 6),
+      ("byline: # ask Sam Okafor", "Hello.\n", 5),
+    )
+    expect run_with_sam("{details}\n{sams_story}", story)
+      == refused("zine.txt:{line}: a comment needs its own line")
+    expect read_file("out/reading-copy.txt") is none
+  })
+}
+
+test "a # in a title, a number or a hashtag isn't a note" with scenarios {
+  with_issue(() => {
+    details = "byline: {each("Fan #1", "#1 Fan", "#tempest")}\ncontact: 07700 900123"
+    poem = "[poem]\ntitle: Track # one\nby: sam\nfile: s.txt\n"
+    expect run_with_sam("{details}\n{poem}", "you          me\nring 07800 900123\n")
+      == CommandResult { exit_code: 0, stdout: "4 pages on 1 sheet\n" }
+  })
+}
