@@ -52,3 +52,31 @@ test "a name is public just when its owner's byline has it as a word" (gaps: [Ga
     expect people.check_printable("love, Joan", "this text", none) fails Problem { .. }
   }
 }
+
+// Option-space types a no-break space on a Mac, where # is Option-3.
+table Key  | text: Str | is_space: Bool {
+  letter   | "a"       | false
+  digit    | "1"       | false
+  hash     | "#"       | false
+  space    | " "       | true
+  tab      | "\t"      | true
+  no_break | "\u{a0}"  | true
+}
+
+test "a contributor's line is refused just when it has a note" (keys: [Key; 6]) {
+  (first, second) =
+    each(("name: N", "byline"), ("byline: B", "name"), ("byline: B\nname: N", "contact"))
+  source = "[contributor c]\n{first}\n{second}: x{keys.map(key => key.text).join("")}"
+  var has_note = false
+  for at in 1..keys.size {
+    if keys[at - 1].is_space and keys[at] == :hash and keys.get(at + 1) != :digit {
+      has_note = true
+    }
+  }
+
+  if has_note {
+    expect roster(source) fails Problem { message: "a comment needs its own line", .. }
+  } else {
+    expect roster(source) succeeds
+  }
+}
