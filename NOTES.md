@@ -7,8 +7,7 @@
   every "may" for a May Smith. A warning could do it without refusing.
 - **Should a byline be searched for private details?** It isn't, since one member's byline may be
   another's private first name. So `byline: Sam Okafor's wife` is printed though Sam's name is
-  private, and so is all of `byline: Tempest # really Sam Okafor`. The alternative is to refuse a
-  byline that has someone else's detail, or a " #".
+  private. The alternative is to refuse a byline that has someone else's detail.
 
 ## Rules that must always hold
 1. Folding and nesting the sheets gives every page once, upright and in order.
@@ -35,6 +34,8 @@
 - A spread or a filler that's too long, or a cover or a caption that doesn't fit, is refused.
 - An empty contribution is refused, and so are control characters and text-direction marks.
 - A zine needs at least one piece that isn't a filler. A piece with no `by` has no byline.
+- On a contributor's line, any kind of space before a `#` makes a note. So does a value that begins
+  with `#` and a space, but `byline: #tempest` is fine.
 - A whole private detail in a text refuses the zine, even a one-word name across a space: "is a"
   for `name: Isa`.
 - Private details are matched as whole words, ignoring case, accents, spacing and punctuation. In a

@@ -31,6 +31,10 @@ pub fn Roster.add(edit self, id: Str, section: Section) {
   claim if (old self).byline_of(id) is not none { fails }
 
   section.allow_only(["byline", "name", "contact"])
+  if section.fields.first_where(field => has_note(field.value)) is some(field) {
+    fail field.problem("a comment needs its own line")
+  }
+
   if id.has(',') {
     fail section.problem("a contributor's id can't have a comma in it")
   }
@@ -47,6 +51,24 @@ pub fn Roster.add(edit self, id: Str, section: Section) {
       @private_details.add(detail.value, detail.line)
     }
   }
+}
+
+// A note would be printed with a byline, or would stop a name from being found. "Fan #1" has none.
+fn has_note(value: Str) -> Bool {
+  chars = value.char_list()
+  for at, char in chars {
+    if char != '#' { continue }
+    next = chars.get(at + 1)
+    is_note = if at == 0 {
+      next?.is_space() == true
+    } else {
+      chars[at - 1].is_space() and next.map(each => unicode.is_digit(each)) != true
+    }
+
+    if is_note { return true }
+  }
+
+  false
 }
 
 // Refuses text that has anyone's private name or contact detail. The message doesn't repeat it.
