@@ -356,3 +356,18 @@ test "a # in a title, a number or a hashtag isn't a note" with scenarios {
       == CommandResult { exit_code: 0, stdout: "4 pages on 1 sheet\n" }
   })
 }
+
+fn refused_story(line: Int, detail: Int) -> CommandResult {
+  refused(
+    "zine.txt:7: s.txt, line {line}: this text would print the private detail on line {detail}"
+  )
+}
+
+test "a refusal gives the line on which the first match begins" with scenarios {
+  with_issue(() => {
+    expect run_with_sam(
+      "byline: Tempest\nname: Isa\n{sams_story}",
+      "Hello.\n\nThis is\na test.\nIsa\n",
+    ) == refused_story(3, 6)
+  })
+}
