@@ -371,3 +371,24 @@ test "a refusal gives the line on which the first match begins" with scenarios {
     ) == refused_story(3, 6)
   })
 }
+
+table Padding | text: Str      | line_breaks: Int {
+  word        | "tea "         | 0
+  line        | "\n"           | 1
+  windows     | "\r\n"         | 1
+  blank       | "\n\u{200b}\n" | 2
+  expanding   | "ﬃ™ß 語 "      | 0
+  near_miss   | "Sam\nsings "  | 1
+}
+
+test "a refusal gives the right line, whatever comes before the match" (
+  before: [Padding; 5],
+  is_split: Bool,
+) with scenarios {
+  with_issue(() => {
+    signature = if is_split { "Sam\n\nOkafor" } else { "Sam Okafor" }
+    story = "{before.map(each => each.text).join("")}{signature}\nand Sam Okafor"
+    expect run_with_sam("byline: Tempest\nname: Sam Okafor\n{sams_story}", story)
+      == refused_story(1 + before.sum(each => each.line_breaks), 6)
+  })
+}
