@@ -38,6 +38,8 @@
   with `#` and a space, but `byline: #tempest` is fine.
 - A whole private detail in a text refuses the zine, even a one-word name across a space: "is a"
   for `name: Isa`.
+- The refusal of a story or a poem gives its file, and the line on which the first match begins. That
+  of a title or a caption gives the piece's heading, and that of a cover says "the cover".
 - Private details are matched as whole words, ignoring case, accents, spacing and punctuation. In a
   script with no spaces, such as Chinese or Thai, they're matched anywhere. A match may begin or end
   at a vowel sign, as in Hindi or Bengali, but doesn't borrow the end of a contraction: "can't. I'm"

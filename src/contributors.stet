@@ -72,10 +72,10 @@ fn has_note(value: Str) -> Bool {
 }
 
 // Refuses text that has anyone's private name or contact detail. The message doesn't repeat it.
-pub fn Roster.check_printable(self, text: Str, what: Str, line: Int?) {
-  if @private_details.find(text) is some(source) {
-    fail Problem { line, message: "{what} would print the private detail on line {source}" }
-  }
+pub fn Roster.check_printable(self, text: Str, what: Str, line: Int?, file: Str? = none) {
+  found = @private_details.find(text) else return
+  place = if file is some(name) { "{name}, line {found.line}: " } else { "" }
+  fail Problem { line, message: "{place}{what} would print the private detail on line {found.id}" }
 }
 
 // Returns the bylines for a field such as `by: sam, jo`.

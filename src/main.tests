@@ -183,10 +183,11 @@ test "no file depends on a contributor's id, name or contact, or on a file's nam
 test "a signed piece is refused, and so is the list itself" with scenarios {
   with_issue(() => {
     write_file("issue/signed.txt", "{rain}\n- Samira Okafor")
-    write_file("issue/zine.txt", list.replace("poems/rain.txt", each("signed.txt", "zine.txt")))
+    (file, line) = each(("signed.txt", 6), ("zine.txt", 7))
+    write_file("issue/zine.txt", list.replace("poems/rain.txt", file))
     expect run_command("issue out") == CommandResult {
       exit_code: 1,
-      stderr: "zine: zine.txt:11: this text would print the private detail on line 7\n",
+      stderr: "zine: zine.txt:11: {file}, line {line}: this text would print the private detail on line 7\n",
     }
 
     expect read_file("out/reading-copy.txt") is none

@@ -5,7 +5,10 @@ import unicode
 // Each phrase is kept as its words run together, so "O'Neill" matches "ONeill" and "O Neill".
 pub type Phrases { ids: Map<Text, Int> = Map(), with_initial: Set<Text> = Set(), longest: Int = 0 }
 
-data Word { text: Text = "", follows_apostrophe: Bool = false }
+// `line` is the line of the text on which the phrase begins, from 1.
+pub data Match { id: Int, line: Int }
+
+data Word { text: Text = "", line: Int, follows_apostrophe: Bool = false }
 
 // "I can't. I'm sorry" doesn't have the name Tim in it. Only a phrase that begins with one of these
 // as a word, as "T. Smith" does, can be found starting at one.
@@ -21,8 +24,8 @@ pub fn Phrases.add(edit self, phrase: Str, id: Int) {
   @ids[key] = id
 }
 
-// Returns the id of the first phrase that's in `text` as whole words.
-pub fn Phrases.find(self, text: Str) -> Int? {
+// Returns the first phrase that's in `text` as whole words.
+pub fn Phrases.find(self, text: Str) -> Match? {
   found = words(text)
   for start, first in found {
     is_ending = first.follows_apostrophe and contraction_endings.has(first.text)
@@ -30,7 +33,9 @@ pub fn Phrases.find(self, text: Str) -> Int? {
     for word in found[start..] {
       if key.size + word.text.size > @longest { break }
       key.add(word.text)
-      if @ids.get(key) is some(id) and (not is_ending or @with_initial.has(key)) { return id }
+      if @ids.get(key) is some(id) and (not is_ending or @with_initial.has(key)) {
+        return Match { id, line: first.line }
+      }
     }
   }
 
@@ -52,16 +57,20 @@ fn spellings(text: Str) -> List<Text> { words(text).map(word => word.text) }
 // Returns the runs of letters and digits, in lower case and without accents. In a script that has
 // no spaces, each character is a word.
 fn words(text: Str) -> List<Word> {
-  var found = List<Word>(), last: Role = :sign
+  var found = List<Word>(), last: Role = :sign, line = 1
   for char in fold(set_signs_apart(text)).chars {
+    if char == '\n' { line += 1 }
     match role(char) {
       :letter => {
-        if last != :letter { found.push(Word { follows_apostrophe: last == :apostrophe }) }
+        if last != :letter {
+          found.push(Word { line, follows_apostrophe: last == :apostrophe })
+        }
+
         found[found.size - 1].text.push_char(char)
         last = :letter
       }
       :word => {
-        found.push(Word { text: "{char}" })
+        found.push(Word { text: "{char}", line })
         last = :word
       }
       :accent => {}

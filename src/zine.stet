@@ -75,20 +75,23 @@ pub fn parse(source: Str, read_text: fn(Field) -> Text fails Problem) -> Zine {
     fail settings.problem("there's nothing to print; list a [story], a [poem] or a [picture]")
   }
 
-  check_privacy(cover, pieces, roster)
+  check_privacy(cover, pieces, described, roster)
   Zine { cover, printing, pieces }
 }
 
 // This includes fillers that may not be used, since a small edit could bring one in.
-fn check_privacy(cover: Cover, pieces: [Piece], roster: Roster) {
+fn check_privacy(cover: Cover, pieces: [Piece], described: [Section], roster: Roster) {
+  require described.size == pieces.size
+
   for text in [cover.title, cover.subtitle else "", cover.back else ""] {
     roster.check_printable(text, "the cover", none)
   }
 
-  for piece in pieces {
+  for at, piece in pieces {
     roster.check_printable(piece.title else "", "this title", piece.line)
     match piece.body {
-      :story(text) | :poem(text) => roster.check_printable(text, "this text", piece.line)
+      :story(text) | :poem(text) =>
+        roster.check_printable(text, "this text", piece.line, described[at].required("file").value)
       :picture(caption) => roster.check_printable(caption else "", "this caption", piece.line)
     }
   }

@@ -94,7 +94,7 @@ test "a name that's part of its owner's byline may be printed" {
 
 test "initials that happen to spell a name don't give it away" {
   source = "{settings}[story]\ntitle: T\nfile: love,/Ed\n[contributor e]\nname: Ed\nbyline: E. D."
-  expect refusal(source) == "this text would print the private detail on line 8"
+  expect refusal(source) == "love,/Ed, line 2: this text would print the private detail on line 8"
 }
 
 test "a signature is refused though it isn't typed as the name was" {
@@ -109,7 +109,8 @@ test "a signature is refused though it isn't typed as the name was" {
     ("สมชาย", "ผมชื่อสมชายครับ"),
   )
   source = "{settings}[poem]\ntitle: T\nfile: {signature}\n[contributor a]\nname: {name}\nbyline: B"
-  expect refusal(source) == "this text would print the private detail on line 8"
+  expect refusal(source)
+    == "{signature}, line 1: this text would print the private detail on line 8"
 }
 
 test "a text that doesn't have the name isn't refused" {
