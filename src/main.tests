@@ -393,3 +393,18 @@ test "a refusal gives the right line, whatever comes before the match" (
       == refused_story(1 + before.sum(each => each.line_breaks), 6)
   })
 }
+
+test "a phone number is refused in its other form" with scenarios {
+  with_issue(() => {
+    (contact, story, line) = each(
+      ("07700 900123", "Room to let.\nRing +44 7700 900123 after six.\n", 2),
+      ("mobile +44 7700 900123 (after 6pm)", "Room to let.\n\n\nRing 07700-900-123.\n", 4),
+      ("07700 900123", "Ring +44 7700\n900123, that's\n07700 900123", 1),
+      ("07700 900123", "Ring 0\n7700 900123", 1),
+      ("07700 900123", "Ring ٠٧٧٠٠ ٩٠٠١٢٣", 1),
+      ("home 0161 496 0000, mobile 07700 900123", "\n+441614960000", 2),
+    )
+    expect run_with_sam("byline: Tempest\ncontact: {contact}\n{sams_story}", story)
+      == refused_story(line, 6)
+  })
+}
