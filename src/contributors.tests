@@ -80,3 +80,58 @@ test "a contributor's line is refused just when it has a note" (keys: [Key; 6]) 
     expect roster(source) succeeds
   }
 }
+
+table Separator | text: Str {
+  nothing       | ""
+  space         | " "
+  hyphen        | "-"
+  dash          | " – "
+  brackets      | ") ("
+  dot           | "."
+  slash         | "/"
+}
+
+table Neighbour | text: Str {
+  nothing       | ""
+  letters       | "tel"
+  digits        | "0044"
+  code          | "+44 (0)"
+}
+
+type Digit = Int where 0 <= it <= 9
+
+fn written(digits: [Digit], gaps: [Separator]) -> Text {
+  List.filled_by(digits.size, at => "{gaps[at].text}{digits[at]}").join("")
+}
+
+fn is_refused(details: Str, text: Str) -> Bool {
+  people = roster("[contributor c]\n{details}")
+  people.check_printable(text, "this text", none) catch _ { return true }
+  false
+}
+
+test "a number's last nine digits are refused, however either is written" (
+  digits: [Digit; 9],
+  listed: [Separator; 9],
+  typed: [Separator; 9],
+  around: [Neighbour; 3],
+) {
+  contact = "ring {around[0].text}{written(digits, listed)} after 6"
+  text = "{around[1].text}{written(digits, typed)}{around[2].text}"
+  expect is_refused("byline: B\ncontact: {contact}", text)
+
+  // Only a private contact has a phone number.
+  expect not is_refused("byline: B\nname: {contact}", text)
+  expect not is_refused("byline: {contact}\ncontact: {contact}", text)
+}
+
+test "fewer digits, or digits with a word among them, aren't the number" (
+  digits: [Digit; 9],
+  gaps: [Separator; 9],
+) {
+  (whole, cut) = (written(digits, gaps), each(1..9))
+  broken = "{written(digits[..cut], gaps)} or {written(digits[cut..], gaps)}"
+  expect not is_refused("byline: B\ncontact: ring 0{whole}", broken)
+  expect not is_refused("byline: B\ncontact: ring 0{whole}", written(digits[1..], gaps))
+  expect not is_refused("byline: B\ncontact: ring {broken}", whole)
+}
