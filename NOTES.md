@@ -2,12 +2,14 @@
 
 ## Open questions about the spec
 - **Should part of a private name be refused too?** Each line is looked for whole. So with only
-  `name: Samira Okafor`, "Samira" and "Samira J. Okafor" are printed, and `contact: 07700 900123`
-  doesn't stop "+44 7700 900123". Looking for each word would stop the names, but would also refuse
-  every "may" for a May Smith. A warning could do it without refusing.
+  `name: Samira Okafor`, "Samira" and "Samira J. Okafor" are printed. Looking for each word would
+  stop them, but would also refuse every "may" for a May Smith. A warning could do it without refusing.
 - **Should a byline be searched for private details?** It isn't, since one member's byline may be
   another's private first name. So `byline: Sam Okafor's wife` is printed though Sam's name is
   private. The alternative is to refuse a byline that has someone else's detail.
+- **Should every nine digits of a long run be refused, and not just the last?** The ticket says the
+  last. So `contact: 07700 900123 / 0161 496 0000` is one run, and doesn't stop the first number.
+  Nor does `contact: 07700 900123 (6pm)`. README.md says to give each number its own line.
 
 ## Rules that must always hold
 1. Folding and nesting the sheets gives every page once, upright and in order.
@@ -44,6 +46,7 @@
   script with no spaces, such as Chinese or Thai, they're matched anywhere. A match may begin or end
   at a vowel sign, as in Hindi or Bengali, but doesn't borrow the end of a contraction: "can't. I'm"
   isn't Tim.
+- Only a letter ends a run of digits: a line break or a symbol doesn't. Digits of any script count.
 - A detail that's in its owner's byline, word for word, isn't private. Bylines aren't searched.
 - A `file` has to be inside the issue's folder, and can't be a link that leaves it.
 - OUT's parent has to exist, and OUT can't be a link, `.`, or another user's or group's folder.

@@ -49,6 +49,7 @@ pub fn Roster.add(edit self, id: Str, section: Section) {
   for detail in section.all("name") + section.all("contact") {
     if not phrases.has_words(chosen.value, detail.value) {
       @private_details.add(detail.value, detail.line)
+      if detail.key == "contact" { @private_details.add_numbers(detail.value, detail.line) }
     }
   }
 }

@@ -3,7 +3,12 @@ import text_search
 import unicode
 
 // Each phrase is kept as its words run together, so "O'Neill" matches "ONeill" and "O Neill".
-pub type Phrases { ids: Map<Text, Int> = Map(), with_initial: Set<Text> = Set(), longest: Int = 0 }
+pub type Phrases {
+  ids: Map<Text, Int> = Map(),
+  with_initial: Set<Text> = Set(),
+  longest: Int = 0,
+  number_endings: Map<Text, Int> = Map(),
+}
 
 // `line` is the line of the text on which the phrase begins, from 1.
 pub data Match { id: Int, line: Int }
@@ -13,6 +18,9 @@ data Word { text: Text = "", line: Int, follows_apostrophe: Bool = false }
 // "I can't. I'm sorry" doesn't have the name Tim in it. Only a phrase that begins with one of these
 // as a word, as "T. Smith" does, can be found starting at one.
 const contraction_endings: List<Text> = ["t", "s", "d", "m", "ll", "re", "ve"]
+
+// A phone number's last nine digits are the same with a country code as without.
+const ending_digits = 9
 
 pub fn Phrases.new() -> Phrases { Phrases {} }
 
@@ -24,9 +32,25 @@ pub fn Phrases.add(edit self, phrase: Str, id: Int) {
   @ids[key] = id
 }
 
-// Returns the first phrase that's in `text` as whole words.
+// Adds the last digits of each long number in `contact`.
+pub fn Phrases.add_numbers(edit self, contact: Str, id: Int) {
+  for number in long_numbers(words(contact)) {
+    @number_endings[number.digits.last_bytes(ending_digits)] = id
+  }
+}
+
+// Returns whichever begins first in `text`: a phrase as whole words, or a number's ending.
 pub fn Phrases.find(self, text: Str) -> Match? {
   found = words(text)
+  hits = [@first_phrase(found), @first_number(found)].filter_map(hit => hit)
+  first = try hits.min_by(hit => hit.start)
+  Match { id: first.id, line: found[first.start].line }
+}
+
+// `start` is the index of the word in which it begins.
+data Hit { id: Int, start: Int }
+
+fn Phrases.first_phrase(self, found: [Word]) -> Hit? {
   for start, first in found {
     is_ending = first.follows_apostrophe and contraction_endings.has(first.text)
     var key = ""
@@ -34,12 +58,47 @@ pub fn Phrases.find(self, text: Str) -> Match? {
       if key.size + word.text.size > @longest { break }
       key.add(word.text)
       if @ids.get(key) is some(id) and (not is_ending or @with_initial.has(key)) {
-        return Match { id, line: first.line }
+        return Hit { id, start }
       }
     }
   }
 
   none
+}
+
+fn Phrases.first_number(self, found: [Word]) -> Hit? {
+  for number in long_numbers(found) {
+    for at in 0..=number.digits.size - ending_digits {
+      if @number_endings.get(number.digits[at..at + ending_digits]) is some(id) {
+        return Hit { id, start: number.word_of_digit[at] }
+      }
+    }
+  }
+
+  none
+}
+
+// Digits with no letter between them. They're kept as 0 to 9, whatever script they were in.
+data Number { digits: Text = "", word_of_digit: List<Int> = [] }
+
+fn long_numbers(found: [Word]) -> List<Number> {
+  var numbers = List<Number>(), follows_digit = false
+  for at, word in found {
+    for char in word.text.chars {
+      digit = unicode.digit_value(char)
+      if digit is some(value) {
+        if not follows_digit { numbers.push(Number {}) }
+        edit number = numbers[numbers.size - 1]
+        number.digits.add_int(value)
+        number.word_of_digit.push(at)
+      }
+
+      follows_digit = digit is not none
+    }
+  }
+
+  numbers.retain(number => number.digits.size >= ending_digits)
+  numbers
 }
 
 // Whether `text` has the phrase word for word. Unlike `find`, this doesn't run words together.
