@@ -408,3 +408,54 @@ test "a phone number is refused in its other form" with scenarios {
       == refused_story(line, 6)
   })
 }
+
+test "part of a private name is warned of, and the edition is written" with scenarios {
+  with_issue(() => {
+    story =
+      "Dear J.,\n\nOkafor, Samira, said the register.\nThe samiras met Sam Ira.\nlove, SAMÍRA\n"
+    expect run_with_sam("byline: Tempest\nname: Samira J. Okafor\n{sams_story}", story)
+      == CommandResult {
+        exit_code: 0,
+        stdout: "4 pages on 1 sheet\ncheck s.txt for part of the name on line 6: lines 3, 5\n",
+      }
+
+    warned = all_written()
+    expect run_with_sam("byline: Tempest\n{sams_story}", story).stdout == "4 pages on 1 sheet\n"
+    expect all_written() == warned
+  })
+}
+
+test "warnings are in order of name, and then of file" with scenarios {
+  with_issue(() => {
+    write_file("issue/z.txt", "Sam made tea.\nWe may go to the Okafor house.\n")
+    write_file("issue/a.txt", "maybe singing\n\nfor Mrs Ng\nand Mr Okafor\n")
+    rest = """
+      byline: Sam T.
+      name: Sam Okafor
+      [contributor may]
+      byline: Sam Okafor's wife
+      name: May Ng
+      [story]
+      title: One
+      by: may
+      file: z.txt
+      [poem]
+      title: Okafor Road
+      by: sam
+      file: a.txt
+      """
+    expect run_with_sam(rest, "") == CommandResult {
+      exit_code: 0,
+      stdout: """
+        8 pages on 2 sheets
+        3 pages are blank; a filler could go there
+        check zine.txt for part of the name on line 6: lines 8, 15
+        check z.txt for part of the name on line 6: line 2
+        check a.txt for part of the name on line 6: line 4
+        check z.txt for part of the name on line 9: line 2
+        check a.txt for part of the name on line 9: line 3
+
+        """,
+    }
+  })
+}
