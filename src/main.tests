@@ -459,3 +459,109 @@ test "warnings are in order of name, and then of file" with scenarios {
     }
   })
 }
+
+fn warnings_in(result: CommandResult) -> List<Text> {
+  expect result.exit_code == 0 and result.stderr == ""
+  result.stdout.lines().filter(line => line.starts_with("check ")).map(line => "{line}")
+}
+
+test "a part is a word of the name, in any script" with scenarios {
+  with_issue(() => {
+    (name, with_part, without) = each(
+      ("Samira Okafor", "Samira's", "Sam Ira, sam-ira, Samiras"),
+      ("Samira Okafor", "Sam\u{ad}ira", "Sam\u{a0}Ira"),
+      ("Samira Okafor", "Ⓢⓐⓜⓘⓡⓐ", "S a m i r a"),
+      ("Samira Okafor¹", "by\u{200b}Okafor²", "1"),
+      ("Kit Marlowe-Singh", "Mr Singh", "singhs"),
+      ("Zoe O'Neill", "ONeill", "O Zoetrope"),
+      ("Zoe ONeill", "O’Neill", "O Neill"),
+      ("Ve Well", "oh well", "we'll, I've"),
+      ("Ed J.R. Þ. Nowak 22", "ED", "E.D., JR, J., Þ, 22"),
+      ("Michał Nowak", "Michal", "Micha"),
+      ("山田 花子", "私は花子です", "山 田の花"),
+      ("김 민준", "민준이가", "김 민 준"),
+      ("राम कुमार", "प्रिय कुमार", "कम रम"),
+      ("محمد علي", "مـحـمـد", "مح مد"),
+    )
+    result = run_with_sam("byline: B\nname: {name}\n{sams_story}", "{without}\n{with_part}")
+    expect warnings_in(result) == ["check s.txt for part of the name on line 6: line 2"]
+  })
+}
+
+table Mention | text: Str       | word: Str {
+  nothing     | "tea"           | ""
+  longer      | "maybe Okafors" | ""
+  spaced      | "Oka for"       | ""
+  initial     | "J."            | ""
+  first       | "SAMÍRA,"       | "samira"
+  family      | "(okafor's)"    | "okafor"
+  twice       | "may or may"    | "may"
+}
+
+// Each [n] stands for a drawn mention. The two names share a word, and z.txt is listed twice.
+const mentioning: List<(Text, Text)> = [
+  (
+    "zine.txt",
+    """
+      back: [0]
+      title: [1]
+      subtitle: [2]
+      sheet: A4
+      flip: short edge
+      [filler poem]
+      file: z.txt
+      [contributor sam]
+      name: Samira J. Okafor
+      byline: [3]
+      [picture]
+      caption: [4]
+      title: [5]
+      by: sam
+      [story]
+      file: poems/a.txt
+      title: [6]
+      [contributor may]
+      byline: [7]
+      name: May Rose Okafor
+      contact: tea room
+      [poem]
+      title: Again
+      file: z.txt
+      """,
+  ),
+  ("z.txt", "[8]\n\n[9]"),
+  ("poems/a.txt", "\n[10]\r\n[11]\n"),
+]
+
+test "the editor is told of just the lines that have a part" (mentions: [Mention; 12])
+    with scenarios {
+  with_issue(() => {
+    for (file, template) in mentioning {
+      var text = template
+      for at, mention in mentions { text = text.replace("[{at}]", mention.text) }
+      write_file("issue/{file}", text)
+    }
+
+    var expected = List<Text>()
+    for (name_line, first_name, byline) in [(9, "samira", mentions[3]), (20, "may", mentions[7])] {
+      for (file, template) in mentioning {
+        var lines = List<Text>()
+        for index, line in template.lines() {
+          at = line.cut('[').1?.cut(']').0.to_int() else continue
+          word = mentions[at].word
+          if (word == first_name or word == "okafor") and word != byline.word {
+            lines.push("{index + 1}")
+          }
+        }
+
+        if lines.is_empty() { continue }
+        noun = if lines.size == 1 { "line" } else { "lines" }
+        expected.push(
+          "check {file} for part of the name on line {name_line}: {noun} {lines.join(", ")}"
+        )
+      }
+    }
+
+    expect warnings_in(run_command("issue out")) == expected
+  })
+}
