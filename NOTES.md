@@ -1,12 +1,8 @@
 # Notes
 
 ## Open questions about the spec
-- **Should part of a private name be refused too?** Each line is looked for whole. So with only
-  `name: Samira Okafor`, "Samira" and "Samira J. Okafor" are printed. Looking for each word would
-  stop them, but would also refuse every "may" for a May Smith. A warning could do it without refusing.
-- **Should a byline be searched for private details?** It isn't, since one member's byline may be
-  another's private first name. So `byline: Sam Okafor's wife` is printed though Sam's name is
-  private. The alternative is to refuse a byline that has someone else's detail.
+- **Should a byline be searched for more than parts of names?** It isn't. So nothing is said of a
+  byline that has a private phone number, or a name that's run together, as in "samokafor_fan".
 - **Should every nine digits of a long run be refused, and not just the last?** The ticket says the
   last. So `contact: 07700 900123 / 0161 496 0000` is one run, and doesn't stop the first number.
   Nor does `contact: 07700 900123 (6pm)`. README.md says to give each number its own line.
@@ -20,6 +16,9 @@
 6. The contents list gives the page on which each piece really starts.
 7. The output folder holds one whole edition, with no sheet left from an earlier one, and none of
    the editor's files that were there when the run began is overwritten.
+8. If a part of a private name is printed as a word, outside its owner's byline, the editor is told
+   where.
+9. A warning changes nothing in OUT.
 
 ## Other rules
 - Each sheet is folded once, so it carries four pages.
@@ -47,7 +46,14 @@
   at a vowel sign, as in Hindi or Bengali, but doesn't borrow the end of a contraction: "can't. I'm"
   isn't Tim.
 - Only a letter ends a run of digits: a line break or a symbol doesn't. Digits of any script count.
-- A detail that's in its owner's byline, word for word, isn't private. Bylines aren't searched.
+- A detail that's in its owner's byline, word for word, isn't private.
+- A part of a name isn't found across a space or punctuation, but is across an apostrophe or an
+  invisible character. "O'Neill" has the parts Neill and ONeill, and "Marlowe-Singh" has Marlowe and
+  Singh. "We'll" isn't Well. In a script with no spaces, a part is what the `name` has between its
+  spaces, and it's found anywhere.
+- Fillers and bylines are searched even if they aren't used.
+- Warnings are in order of the name's line, then zine.txt, then the other files as they're first
+  listed. A file that's listed twice under one name is warned of once.
 - A `file` has to be inside the issue's folder, and can't be a link that leaves it.
 - OUT's parent has to exist, and OUT can't be a link, `.`, or another user's or group's folder.
 - A run replaces all of OUT. It refuses if a file there was added or edited, which it tells from the

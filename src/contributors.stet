@@ -1,14 +1,18 @@
 // The club's contributors. This module gives out each one's chosen byline, and nothing else.
 // Their private details are kept only to check that the zine doesn't print them.
 import unicode
-import ./phrases { Phrases }
+import ./phrases { Match, NameParts, Phrases }
 import ./sections { Field, Problem, Section }
 
 // Only this module can make one, so a piece can't be credited with any other text.
 pub type Byline { pub readonly text: Text }
 
 // A private detail's id is its line in the list.
-pub type Roster { bylines: Map<Text, Byline> = Map(), private_details: Phrases = Phrases.new() }
+pub type Roster {
+  bylines: Map<Text, Byline> = Map(),
+  private_details: Phrases = Phrases.new(),
+  name_parts: NameParts = NameParts.new(),
+}
 
 pub fn Roster.new() -> Roster {
   claim every id: Text { result.byline_of(id) is none }
@@ -49,7 +53,11 @@ pub fn Roster.add(edit self, id: Str, section: Section) {
   for detail in section.all("name") + section.all("contact") {
     if not phrases.has_words(chosen.value, detail.value) {
       @private_details.add(detail.value, detail.line)
-      if detail.key == "contact" { @private_details.add_numbers(detail.value, detail.line) }
+      if detail.key == "contact" {
+        @private_details.add_numbers(detail.value, detail.line)
+      } else {
+        @name_parts.add(detail.value, chosen.value, detail.line)
+      }
     }
   }
 }
@@ -73,10 +81,30 @@ fn has_note(value: Str) -> Bool {
 }
 
 // Refuses text that has anyone's private name or contact detail. The message doesn't repeat it.
-pub fn Roster.check_printable(self, text: Str, what: Str, line: Int?, file: Str? = none) {
-  found = @private_details.find(text) else return
-  place = if file is some(name) { "{name}, line {found.line}: " } else { "" }
-  fail Problem { line, message: "{place}{what} would print the private detail on line {found.id}" }
+// Otherwise, returns the parts of private names that it has.
+pub fn Roster.check_printable(
+  self,
+  text: Str,
+  what: Str,
+  line: Int?,
+  file: Str? = none,
+) -> List<Match> {
+  words = phrases.words(text)
+  if @private_details.find(words) is some(found) {
+    place = if file is some(name) { "{name}, line {found.line}: " } else { "" }
+    fail Problem {
+      line,
+      message: "{place}{what} would print the private detail on line {found.id}",
+    }
+  }
+
+  @name_parts.find_all(words)
+}
+
+// A byline is never refused. It can only have parts of other people's names, since the words in it
+// aren't parts of its owner's.
+pub fn Roster.parts_in_byline(self, byline: Str) -> List<Match> {
+  @name_parts.find_all(phrases.words(byline))
 }
 
 // Returns the bylines for a field such as `by: sam, jo`.

@@ -47,7 +47,7 @@ test "a name is public just when its owner's byline has it as a word" (gaps: [Ga
 
   people = roster("[contributor j]\nname: Joan\nbyline: {byline}")
   if gaps.map(gap => gap == :nothing) == [false, true, true, true, false] {
-    people.check_printable("love, Joan", "this text", none)
+    expect people.check_printable("love, Joan", "this text", none) == []
   } else {
     expect people.check_printable("love, Joan", "this text", none) fails Problem { .. }
   }
@@ -106,7 +106,7 @@ fn written(digits: [Digit], gaps: [Separator]) -> Text {
 
 fn is_refused(details: Str, text: Str) -> Bool {
   people = roster("[contributor c]\n{details}")
-  people.check_printable(text, "this text", none) catch _ { return true }
+  _ = people.check_printable(text, "this text", none) catch _ { return true }
   false
 }
 
@@ -134,4 +134,17 @@ test "fewer digits, or digits with a word among them, aren't the number" (
   expect not is_refused("byline: B\ncontact: ring 0{whole}", broken)
   expect not is_refused("byline: B\ncontact: ring 0{whole}", written(digits[1..], gaps))
   expect not is_refused("byline: B\ncontact: ring {broken}", whole)
+}
+
+test "a word of a name is no part just when its owner's byline has that word" {
+  (word, with_word, without) = each(
+    ("Ed", "ÉD's", "E.D."),
+    ("Sam", "Sam T.", "SamTempest"),
+    ("Sa'd", "Sa'd", "Sadie"),
+    ("花子", "花子ちゃん", "花の子"),
+  )
+  name = "[contributor c]\nname: {word} Okafor"
+  text = "{word}, {word.replace("'", "")}"
+  expect roster("{name}\nbyline: {with_word}").check_printable(text, "this text", none) == []
+  expect roster("{name}\nbyline: {without}").check_printable(text, "this text", none) != []
 }

@@ -3,7 +3,7 @@ import unicode
 import ./paper { Points, Sheet }
 
 fn made(source: Str, contribution: Str) -> List<File>? {
-  parsed = zine.parse(source, _ => "{contribution}")
+  parsed = zine.parse(source, _ => "{contribution}").zine
   laid_out = magazine.lay_out(parsed) catch _ { return none }
   files(laid_out, parsed.printing)
 }

@@ -8,10 +8,8 @@ import system
 import ./edition
 import ./magazine { Magazine }
 import ./output
-import ./sections { Field, Problem }
+import ./sections { Field, Problem, list_name }
 import ./zine
-
-const list_name = "zine.txt"
 
 // Lays out a zine on sheets that are ready to print, fold and staple.
 data Options {
@@ -26,8 +24,8 @@ Options is cli.Cli { issue as "ISSUE", out as "OUT" }
 claim before output.save(_, saved) {
   last zine.parse(_, _) returned parsed
     and last magazine.lay_out(given) returned laid_out
-    and identical(given, parsed)
-    and saved == edition.files(laid_out, parsed.printing)
+    and identical(given, parsed.zine)
+    and saved == edition.files(laid_out, parsed.zine.printing)
 }
 
 // Nothing else writes, so no file is replaced without the check in `output.save`.
@@ -62,8 +60,8 @@ fn run(issue: Path, out: Path) {
     fail Failure.bad_list(problem)
   }
 
-  laid_out = magazine.lay_out(parsed) catch problem { fail Failure.bad_list(problem) }
-  output.save(out, edition.files(laid_out, parsed.printing)) catch e {
+  laid_out = magazine.lay_out(parsed.zine) catch problem { fail Failure.bad_list(problem) }
+  output.save(out, edition.files(laid_out, parsed.zine.printing)) catch e {
     fail Failure.write_failed(match e {
       output.NotOurs(file) =>
         "the output folder has {file.name}, which is new or has been changed; "
@@ -74,6 +72,7 @@ fn run(issue: Path, out: Path) {
   }
 
   Console.print(summary(laid_out))
+  for warning in parsed.warnings { Console.print(warning.message()) }
 }
 
 fn report_error(exit_code: u8, message: Str) -> u8 {

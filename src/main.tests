@@ -307,8 +307,8 @@ test "two runs at once act as if one ran after the other" with scenarios {
 
 fn make(source: Str, contribution: Str) -> Int {
   parsed = zine.parse(source, _ => "{contribution}") catch _ { return 0 }
-  laid_out = magazine.lay_out(parsed) catch _ { return 0 }
-  edition.files(laid_out, parsed.printing).size
+  laid_out = magazine.lay_out(parsed.zine) catch _ { return 0 }
+  edition.files(laid_out, parsed.zine.printing).size
 }
 
 test "any text, anywhere in the list or a piece, is printed or refused" (at: u16, text: Text) {
@@ -479,7 +479,7 @@ test "a part is a word of the name, in any script" with scenarios {
       ("Ed J.R. Þ. Nowak 22", "ED", "E.D., JR, J., Þ, 22"),
       ("Michał Nowak", "Michal", "Micha"),
       ("山田 花子", "私は花子です", "山 田の花"),
-      ("김 민준", "민준이가", "김 민 준"),
+      ("김 민준", "민준이가", "김 씨, 민 준"),
       ("राम कुमार", "प्रिय कुमार", "कम रम"),
       ("محمد علي", "مـحـمـد", "مح مد"),
     )

@@ -13,7 +13,13 @@ pub type Phrases {
 // `line` is the line of the text on which the phrase begins, from 1.
 pub data Match { id: Int, line: Int }
 
-data Word { text: Text = "", line: Int, follows_apostrophe: Bool = false }
+// Words such as "Samira" and "Okafor", each with the ids of the names that have it.
+pub type NameParts { ids: Map<Text, Set<Int>> = Map(), longest: Int = 0 }
+
+pub type Word { text: Text = "", line: Int, gap: Gap }
+
+// What's between a word and the one before. There's nothing in Chinese, say, or at a soft hyphen.
+type Gap = nothing | apostrophe | sign
 
 // "I can't. I'm sorry" doesn't have the name Tim in it. Only a phrase that begins with one of these
 // as a word, as "T. Smith" does, can be found starting at one.
@@ -39,9 +45,8 @@ pub fn Phrases.add_numbers(edit self, contact: Str, id: Int) {
   }
 }
 
-// Returns whichever begins first in `text`: a phrase as whole words, or a number's ending.
-pub fn Phrases.find(self, text: Str) -> Match? {
-  found = words(text)
+// Returns whichever begins first: a phrase as whole words, or a number's ending.
+pub fn Phrases.find(self, found: [Word]) -> Match? {
   hits = [@first_phrase(found), @first_number(found)].filter_map(hit => hit)
   first = try hits.min_by(hit => hit.start)
   Match { id: first.id, line: found[first.start].line }
@@ -52,12 +57,11 @@ data Hit { id: Int, start: Int }
 
 fn Phrases.first_phrase(self, found: [Word]) -> Hit? {
   for start, first in found {
-    is_ending = first.follows_apostrophe and contraction_endings.has(first.text)
     var key = ""
     for word in found[start..] {
       if key.size + word.text.size > @longest { break }
       key.add(word.text)
-      if @ids.get(key) is some(id) and (not is_ending or @with_initial.has(key)) {
+      if @ids.get(key) is some(id) and (not first.ends_contraction() or @with_initial.has(key)) {
         return Hit { id, start }
       }
     }
@@ -101,6 +105,61 @@ fn long_numbers(found: [Word]) -> List<Number> {
   numbers
 }
 
+pub fn NameParts.new() -> NameParts { NameParts {} }
+
+// Adds the name's parts, but for those that its owner's byline has.
+pub fn NameParts.add(edit self, name: Str, byline: Str, id: Int) {
+  keys = parts_of(name)
+  for key in keys { @longest = max(@longest, key.size) }
+
+  var public = Set.of(parts_of(byline))
+  each_spelling(words(byline), @longest, (key, _) => public.add(key))
+  for key in keys {
+    if not public.has(key) { @ids.get_or_insert(key, Set()).add(id) }
+  }
+}
+
+// Returns a match for each name that has a part, each time that the part is found.
+pub fn NameParts.find_all(self, found: [Word]) -> List<Match> {
+  var matches = List<Match>()
+  each_spelling(found, @longest, (key, line) => {
+    if @ids.get(key) is some(ids) {
+      for id in ids { matches.push(Match { id, line }) }
+    }
+  })
+
+  matches
+}
+
+// Visits each word, and each run of words that a reader would take for one, up to a size.
+fn each_spelling(found: [Word], longest: Int, visit: fn(Str, Int)) {
+  for start, first in found {
+    if first.ends_contraction() { continue }
+    var key = ""
+    for at, word in found[start..] {
+      if at > 0 and (word.gap == :sign or word.ends_contraction()) { break }
+      if key.size + word.text.size > longest { break }
+      key.add(word.text)
+      visit(key, first.line)
+    }
+  }
+}
+
+// Returns the words of two letters or more. Both "ONeill" and "Neill" are parts of "O'Neill".
+fn parts_of(name: Str) -> List<Text> {
+  typed = unicode.split_where(name, char => role(char) == :sign)
+    + unicode.split_where(name, char => role(char) is :sign | :apostrophe | :joiner)
+  typed.filter(part => letter_count(part) >= 2).map(part => spellings(part).join(""))
+}
+
+fn letter_count(word: Str) -> Int {
+  unicode.nfc(word)
+    .char_list()
+    .count(char => role(char) is :letter | :word and not unicode.is_digit(char))
+}
+
+fn Word.ends_contraction(self) -> Bool { @gap == :apostrophe and contraction_endings.has(@text) }
+
 // Whether `text` has the phrase word for word. Unlike `find`, this doesn't run words together.
 pub fn has_words(text: Str, phrase: Str) -> Bool {
   (found, wanted) = (spellings(text), spellings(phrase))
@@ -115,27 +174,25 @@ fn spellings(text: Str) -> List<Text> { words(text).map(word => word.text) }
 
 // Returns the runs of letters and digits, in lower case and without accents. In a script that has
 // no spaces, each character is a word.
-fn words(text: Str) -> List<Word> {
-  var found = List<Word>(), last: Role = :sign, line = 1
+pub fn words(text: Str) -> List<Word> {
+  var found = List<Word>(), is_in_word = false, gap: Gap = :sign, line = 1
   for char in fold(set_signs_apart(text)).chars {
     if char == '\n' { line += 1 }
     match role(char) {
       :letter => {
-        if last != :letter {
-          found.push(Word { line, follows_apostrophe: last == :apostrophe })
-        }
-
+        if not is_in_word { found.push(Word { line, gap }) }
         found[found.size - 1].text.push_char(char)
-        last = :letter
+        (is_in_word, gap) = (true, :nothing)
       }
       :word => {
-        found.push(Word { text: "{char}", line })
-        last = :word
+        found.push(Word { text: "{char}", line, gap })
+        (is_in_word, gap) = (false, :nothing)
       }
       :accent => {}
       // One that doesn't follow a letter is a quotation mark.
-      :apostrophe => last = if last == :letter { :apostrophe } else { :sign }
-      :sign => last = :sign
+      :apostrophe => (is_in_word, gap) = (false, if is_in_word { :apostrophe } else { :sign })
+      :joiner => (is_in_word, gap) = (false, if gap == :nothing { :nothing } else { :sign })
+      :sign => (is_in_word, gap) = (false, :sign)
     }
   }
 
@@ -143,14 +200,14 @@ fn words(text: Str) -> List<Word> {
 }
 
 // Folding turns some signs, such as ¹ and ™, into digits and letters. Those mustn't join the word
-// before, but they're kept, since a name can be written in them.
+// before, but they're kept, since a name can be written in them. Zero-width spaces leave no gap.
 fn set_signs_apart(text: Str) -> Text {
   var spaced = ""
   for char in text.chars {
     match role(char) {
-      :sign => spaced.add(" {char} ")
+      :sign | :joiner if not char.is_space() => spaced.add("\u{200b}{char}\u{200b}")
       :apostrophe => spaced.add("'")  // Folding would turn ´ into a space.
-      :letter | :word | :accent => spaced.push_char(char)
+      else => spaced.push_char(char)
     }
   }
 
@@ -162,11 +219,12 @@ fn fold(text: Str) -> Text {
   text_search.fold(unicode.fold_full(unicode.nfkd(text))).replace("þ", "th")
 }
 
-type Role = letter | word | accent | apostrophe | sign
+// A joiner ends a word, as a sign does, but leaves no gap.
+type Role = letter | word | accent | apostrophe | joiner | sign
 
 fn role(char: Char) -> Role {
   if char is '\'' | '’' | 'ʼ' | '´' { return :apostrophe }
-  if unicode.is_default_ignorable(char) { return :sign }
+  if unicode.is_default_ignorable(char) { return :joiner }
   is_unspaced =
     unicode.char_width(char) == 2 or unicode.script(char) is :thai | :lao | :khmer | :myanmar
   match unicode.category(char) {
@@ -176,7 +234,7 @@ fn role(char: Char) -> Role {
     // A vowel sign, as in Hindi. A name may end at one, since Bengali and others join endings on.
     :spacing_mark => :word
     // A narrow one is punctuation, as ʻ is, or is raised, as ᵃ is.
-    :modifier_letter => if is_unspaced { :word } else { :sign }
+    :modifier_letter => if is_unspaced { :word } else { :joiner }
     else => :sign
   }
 }

@@ -1,6 +1,8 @@
 // Reads the syntax of the editor's list: `[headings]`, each followed by `key: value` lines.
 import unicode
 
+pub const list_name = "zine.txt"
+
 const empty_braille_cell = '\u{2800}'
 
 // Something that the editor has to mend. The line is a line of the list.

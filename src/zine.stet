@@ -3,6 +3,10 @@ import ./contributors { Byline, Roster }
 import ./folding { Flip }
 import ./paper { Points, Sheet }
 import ./sections { Field, Problem, Section }
+import ./warnings { Findings, Warning }
+
+// The warnings are kept out of the Zine, so that they can't change what's printed.
+pub data Issue { zine: Zine, warnings: List<Warning> }
 
 pub data Zine { cover: Cover, printing: Printing, pieces: List<Piece> }
 pub data Cover { title: Text, subtitle: Text?, back: Text? }
@@ -18,27 +22,33 @@ type Kind = story | poem | picture
 const default_points = 10
 
 // `read_text` returns the text that a `file:` field names.
-pub fn parse(source: Str, read_text: fn(Field) -> Text fails Problem) -> Zine {
+pub fn parse(source: Str, read_text: fn(Field) -> Text fails Problem) -> Issue {
   // The covers' text is from the top of the list, and each piece is from its own section.
   claim if succeeds and sections.parse(source) returns parsed {
-    is_cover_of(parsed[0], result.cover)
-      and result.pieces.size == piece_sections(parsed).size
-      and every at, section in piece_sections(parsed) { is_piece_of(section, result.pieces[at]) }
+    is_cover_of(parsed[0], result.zine.cover)
+      and result.zine.pieces.size == piece_sections(parsed).size
+      and every at, section in piece_sections(parsed) {
+        is_piece_of(section, result.zine.pieces[at])
+      }
   }
 
   // A piece has the byline that each contributor on its `by` line chose, in order, and no other.
   claim if succeeds and sections.parse(source) returns parsed {
     every at, section in piece_sections(parsed) {
       if section.value_of("by") is some(by) {
-        are_chosen_by(contributors.ids(by), result.pieces[at].bylines, parsed)
+        are_chosen_by(contributors.ids(by), result.zine.pieces[at].bylines, parsed)
       } else {
-        result.pieces[at].bylines.size == 0
+        result.zine.pieces[at].bylines.size == 0
       }
     }
   }
 
   claim if succeeds {
-    check_privacy(cover: result.cover, pieces: result.pieces) returned _
+    any check_privacy(cover, pieces, _, _, _) returned found {
+      identical(cover, result.zine.cover)
+        and identical(pieces, result.zine.pieces)
+        and found == result.warnings
+    }
   }
 
   parsed = sections.parse(source)
@@ -75,26 +85,56 @@ pub fn parse(source: Str, read_text: fn(Field) -> Text fails Problem) -> Zine {
     fail settings.problem("there's nothing to print; list a [story], a [poem] or a [picture]")
   }
 
-  check_privacy(cover, pieces, described, roster)
-  Zine { cover, printing, pieces }
+  warnings = check_privacy(cover, pieces, parsed, described, roster)
+  Issue { zine: Zine { cover, printing, pieces }, warnings }
 }
 
-// This includes fillers that may not be used, since a small edit could bring one in.
-fn check_privacy(cover: Cover, pieces: [Piece], described: [Section], roster: Roster) {
+// This includes fillers and bylines that may not be used, since a small edit could bring one in.
+// `described` has the section of each piece.
+fn check_privacy(
+  cover: Cover,
+  pieces: [Piece],
+  parsed: [Section],
+  described: [Section],
+  roster: Roster,
+) -> List<Warning> {
   require described.size == pieces.size
 
-  for text in [cover.title, cover.subtitle else "", cover.back else ""] {
-    roster.check_printable(text, "the cover", none)
+  var found = Findings.new()
+  for (key, text) in [
+    ("title", cover.title),
+    ("subtitle", cover.subtitle else ""),
+    ("back", cover.back else ""),
+  ] {
+    found.add_field(parsed[0], key, roster.check_printable(text, "the cover", none))
   }
 
   for at, piece in pieces {
-    roster.check_printable(piece.title else "", "this title", piece.line)
+    section = described[at]
+    found.add_field(
+      section,
+      "title",
+      roster.check_printable(piece.title else "", "this title", piece.line),
+    )
     match piece.body {
-      :story(text) | :poem(text) =>
-        roster.check_printable(text, "this text", piece.line, described[at].required("file").value)
-      :picture(caption) => roster.check_printable(caption else "", "this caption", piece.line)
+      :story(text) | :poem(text) => {
+        file = section.required("file").value
+        found.add_file(file, roster.check_printable(text, "this text", piece.line, file))
+      }
+      :picture(caption) => {
+        parts = roster.check_printable(caption else "", "this caption", piece.line)
+        found.add_field(section, "caption", parts)
+      }
     }
   }
+
+  for section in parsed {
+    if section.optional("byline") is some(byline) {
+      found.add_field(section, "byline", roster.parts_in_byline(byline.value))
+    }
+  }
+
+  found.warnings()
 }
 
 fn parse_cover(settings: Section) -> Cover {

@@ -2,7 +2,7 @@ const settings = "title: Crumbs\nsheet: A4\nflip: short edge\n"
 
 // Here a file holds its own name, with a slash for each line ending.
 fn parsed(source: Str) -> Zine {
-  parse(source, file => file.value.replace("/", "\r\n").replace("BELL", "\u{7}"))
+  parse(source, file => file.value.replace("/", "\r\n").replace("BELL", "\u{7}")).zine
 }
 
 test "a whole list, whose contributors may come after their pieces" {

@@ -18,9 +18,16 @@ for n in range(POEMS):
     listed += f"[poem]\ntitle: Poem {n}\nby: c{n}\nfile: poem.txt\n"
 for kind, name in [("story", "paragraph"), ("story", "word"), ("poem", "tabs")]:
     listed += f"[{kind}]\ntitle: Long\nfile: {name}.txt\n"
+listed += "[contributor last]\nbyline: L\nname: Another Brown\ncontact: 07700 900123\n"
 (issue / "zine.txt").write_text(listed)
 
-subprocess.run([os.environ["PROGRAM"], issue, "out"], check=True, timeout=120)
+printed = subprocess.check_output([os.environ["PROGRAM"], issue, "out"], text=True, timeout=120)
+part = f"for part of the name on line {len(listed.splitlines()) - 1}"
+assert [line for line in printed.splitlines() if line.startswith("check")] == [
+    f"check poem.txt {part}: lines {', '.join(map(str, range(22, 52)))}",
+    f"check paragraph.txt {part}: line 1",
+], printed
+
 copy = Path("out/reading-copy.txt").read_text()
 sheets = "".join(path.read_text() for path in Path("out").glob("*.svg"))
 for text in (copy, sheets):
