@@ -565,3 +565,32 @@ test "the editor is told of just the lines that have a part" (mentions: [Mention
     expect warnings_in(run_command("issue out")) == expected
   })
 }
+
+test "a mistake's message doesn't repeat a private name" with scenarios {
+  with_issue(() => {
+    (mistake, message) = each(
+      ("[picture]\ntitle: T\nby: Sam Okafor", "9: there's no [contributor ...]"),
+      ("[contributor sam]\nbyline: S", "7: there's already a contributor '...'"),
+      ("Okafor:", "7: '...' is empty"),
+      (
+        "name Jo Wu # note: not out",
+        "7: '...' doesn't belong here; expected one of: byline, name, contact",
+      ),
+    )
+    expect run_with_sam("byline: Tempest\nname: Sam Okafor\n{mistake}", "")
+      == refused("zine.txt:{message}")
+  })
+}
+
+test "a mistake's message still repeats what isn't private" with scenarios {
+  with_issue(() => {
+    (mistake, message) = each(
+      ("[picture]\ntitle: T\nby: sam, bob", "9: there's no [contributor bob]"),
+      ("[contributor b]\nbyline: B\n[contributor b]", "9: there's already a contributor 'b'"),
+      ("name:", "7: 'name' is empty"),
+      ("nmae: Jo Wu", "7: 'nmae' doesn't belong here; expected one of: byline, name, contact"),
+    )
+    expect run_with_sam("byline: Tempest\nname: Sam Okafor\n{mistake}", "")
+      == refused("zine.txt:{message}")
+  })
+}
