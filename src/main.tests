@@ -594,3 +594,39 @@ test "a mistake's message still repeats what isn't private" with scenarios {
       == refused("zine.txt:{message}")
   })
 }
+
+test "no message repeats a private detail, wherever in the list it's typed" with scenarios {
+  with_issue(() => {
+    secret = each("Samira Okafor", "ÖKAFOR", "samiraokafor", "+447700900123", "canalkid")
+    details = "name: Samira Okafor\ncontact: 07700 900123\ncontact: @canalkid\nbyline: Tempest"
+    lines =
+      "title: Crumbs\nsheet: A4\nflip: long edge\n{sams_story}[contributor sam]\n{details}".lines()
+    write_file("issue/s.txt", "Hello.")
+    slips = [
+      "*",
+      "*:",
+      "*: x",
+      "[*]",
+      "[contributor *]\nbyline: B\n[contributor *]",
+      "KEY: *",
+      "KEY *: x",
+      "KEY: sam # *",
+    ]
+    for at, line in lines {
+      key = line.cut(':').0
+      for slip in slips {
+        // A file's name is given as listed.
+        if key == "file" and slip.starts_with("KEY:") { continue }
+
+        // The slip replaces a line, unless that's where the secret is listed.
+        var source = lines.map(each => "{each}")
+        if key != "name" and key != "contact" { _ = source.remove(at) }
+        source.insert(at, slip.replace("KEY", key).replace("*", secret))
+        write_file("issue/zine.txt", source.join("\n"))
+        result = run_command("issue out")
+        said = (result.stdout + result.stderr).lower_ascii()
+        expect not ["samira", "kafor", "7700", "canalkid"].any(part => said.contains(part))
+      }
+    }
+  })
+}
