@@ -19,6 +19,8 @@
 8. If a part of a private name is printed as a word, outside its owner's byline, the editor is told
    where.
 9. A warning changes nothing in OUT.
+10. No message or warning repeats a private detail, a part of one, or a refused note. A file's name
+    is given as listed.
 
 ## Other rules
 - Each sheet is folded once, so it carries four pages.
@@ -54,6 +56,8 @@
 - Fillers and bylines are searched even if they aren't used.
 - Warnings are in order of the name's line, then zine.txt, then the other files as they're first
   listed. A file that's listed twice under one name is warned of once.
+- A message about a wrong id or key has "..." in its place if it contains a word of any `name` or
+  `contact` line.
 - A `file` has to be inside the issue's folder, and can't be a link that leaves it.
 - OUT's parent has to exist, and OUT can't be a link, `.`, or another user's or group's folder.
 - A run replaces all of OUT. It refuses if a file there was added or edited, which it tells from the

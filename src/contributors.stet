@@ -43,7 +43,14 @@ pub fn Roster.add(edit self, id: Str, section: Section) {
     fail section.problem("a contributor's id can't have a comma in it")
   }
 
-  if @bylines.has(id) { fail section.problem("there's already a contributor '{id}'") }
+  if @bylines.has(id) {
+    fail Problem {
+      line: section.line,
+      message: "there's already a contributor '...'",
+      withheld: id,
+    }
+  }
+
   chosen = section.optional("byline") else fail section.problem(
     "'byline' is missing; ask what they'd like, or write 'byline: Anonymous'"
   )
@@ -107,6 +114,19 @@ pub fn Roster.parts_in_byline(self, byline: Str) -> List<Match> {
   @name_parts.find_all(phrases.words(byline))
 }
 
+// Puts back what a message withheld, unless it may be private. The list has a mistake, so there's
+// no Roster to ask, and any line that begins as a `name` or a `contact` does is taken for one.
+pub fn restore_if_public(problem: Problem, source: Str) -> Problem {
+  typed = problem.withheld else return problem
+  for line in source.lines() {
+    text = unicode.lower(unicode.trim(line))
+    detail = text.strip_prefix("name") else text.strip_prefix("contact") else continue
+    if phrases.has_any_of(typed, detail) { return problem }
+  }
+
+  Problem { line: problem.line, message: problem.message.replace("...", typed) }
+}
+
 // Returns the bylines for a field such as `by: sam, jo`.
 pub fn Roster.credit(self, by: Field) -> List<Byline> {
   claim if succeeds {
@@ -114,7 +134,8 @@ pub fn Roster.credit(self, by: Field) -> List<Byline> {
       and every at, id in ids(by.value) { @byline_of(id) == result[at].text }
   }
 
-  ids(by.value).map(id => @bylines.get(id) else fail by.problem("there's no [contributor {id}]"))
+  ids(by.value).map(id => @bylines.get(id)
+    else fail Problem { line: by.line, message: "there's no [contributor ...]", withheld: id })
 }
 
 pub fn ids(by: Str) -> List<Text> {

@@ -5,6 +5,7 @@ import cli
 import error
 import io
 import system
+import ./contributors
 import ./edition
 import ./magazine { Magazine }
 import ./output
@@ -57,7 +58,7 @@ fn summary(laid_out: Magazine) -> Text {
 fn run(issue: Path, out: Path) {
   source = io.read_text("{issue}/{list_name}") catch e { fail Failure.read_failed(e.unquoted()) }
   parsed = zine.parse(source, file => read_contribution(issue, file)) catch problem {
-    fail Failure.bad_list(problem)
+    fail Failure.bad_list(contributors.restore_if_public(problem, source))
   }
 
   laid_out = magazine.lay_out(parsed.zine) catch problem { fail Failure.bad_list(problem) }

@@ -170,6 +170,12 @@ pub fn has_words(text: Str, phrase: Str) -> Bool {
   false
 }
 
+// Whether `text` has the phrase, or any word of it but an initial, even inside a longer word.
+pub fn has_any_of(text: Str, phrase: Str) -> Bool {
+  (letters, wanted) = (spellings(text).join(""), spellings(phrase))
+  (wanted + [wanted.join("")]).any(word => word.size > 1 and letters.contains(word))
+}
+
 fn spellings(text: Str) -> List<Text> { words(text).map(word => word.text) }
 
 // Returns the runs of letters and digits, in lower case and without accents. In a script that has

@@ -5,8 +5,9 @@ pub const list_name = "zine.txt"
 
 const empty_braille_cell = '\u{2800}'
 
-// Something that the editor has to mend. The line is a line of the list.
-pub data Problem { line: Int?, message: Text }
+// Something that the editor has to mend. The line is a line of the list. An id or a key that
+// they typed may be private, so the message has "..." in its place, and it's kept in `withheld`.
+pub data Problem { line: Int?, message: Text, withheld: Text? = none }
 
 pub data Field { key: Text, value: Text, line: Int }
 
@@ -38,7 +39,10 @@ fn parse_field(text: Str, line: Int) -> Field {
     else fail Problem { line, message: "expected a [heading] or a line such as 'title: Crumbs'" }
   key = unicode.lower(unicode.trim(before))
   value = unicode.trim(after).replace("\t", " ")
-  if value.is_empty() { fail Problem { line, message: "'{key}' is empty" } }
+  if value.is_empty() {
+    fail Problem { line, message: "'...' is empty", withheld: key }
+  }
+
   Field { key, value, line }
 }
 
@@ -68,7 +72,8 @@ pub fn Section.problem(self, message: Str) -> Problem { Problem { line: @line, m
 pub fn Section.allow_only(self, keys: [Str]) {
   for field in @fields {
     if not keys.has(field.key) {
-      fail field.problem("'{field.key}' doesn't belong here; expected one of: {keys.join(", ")}")
+      message = "'...' doesn't belong here; expected one of: {keys.join(", ")}"
+      fail Problem { line: field.line, message, withheld: field.key }
     }
   }
 }

@@ -18,7 +18,17 @@ test "a line that's neither a heading nor a field is refused" {
 
 test "missing, repeated and unknown keys are refused" {
   section = parse("[poem]\nby: a\nby: b\ntitel: c")[1]
-  expect section.required("title") fails Problem { line: 1, message: "'title' is missing" }
-  expect section.optional("by") fails Problem { line: 3, message: "'by' is given twice" }
+  expect section.required("title") fails Problem {
+    line: 1,
+    message: "'title' is missing",
+    withheld: none,
+  }
+
+  expect section.optional("by") fails Problem {
+    line: 3,
+    message: "'by' is given twice",
+    withheld: none,
+  }
+
   expect section.allow_only(["by", "title"]) fails Problem { line: 4, .. }
 }

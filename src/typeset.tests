@@ -49,11 +49,13 @@ test "what doesn't fit is refused, and never cut" {
   expect set(:spread, :poem("a\n".repeat(17))) fails Problem {
     line: 7,
     message: "a spread has two pages, but this one needs 3",
+    withheld: none,
   }
 
   expect set(:filler, :poem("a\n".repeat(8))) fails Problem {
     line: 7,
     message: "a filler has one page, but this one needs 2",
+    withheld: none,
   }
 
   expect set(:ordinary, :picture("word ".repeat(10))) fails Problem { line: 7, .. }

@@ -36,7 +36,12 @@ test "a whole list, whose contributors may come after their pieces" {
 test "a bad or missing setting is refused" {
   expect parsed("title: T\nsheet: A9\nflip: long edge") fails Problem { line: 2, .. }
   expect parsed("title: T\nsheet: A4\nflip: over") fails Problem { line: 3, .. }
-  expect parsed("title: T\nsheet: A4") fails Problem { line: none, message: "'flip' is missing" }
+  expect parsed("title: T\nsheet: A4") fails Problem {
+    line: none,
+    message: "'flip' is missing",
+    withheld: none,
+  }
+
   expect parsed("{settings}type-size: {each("5", "25", "big")}") fails Problem { line: 4, .. }
 }
 
@@ -49,12 +54,14 @@ test "a bad piece is refused" {
   expect parsed("{settings}[poem]\nfile: a") fails Problem {
     line: 4,
     message: "'title' is missing",
+    withheld: none,
   }
 
   expect parsed("{settings}[picture]\nfile: a") fails Problem { line: 5, .. }
   expect parsed("{settings}[poem]\ntitle: T\nfile: /") fails Problem {
     line: 6,
     message: "/ is empty",
+    withheld: none,
   }
 
   expect parsed("{settings}[poem]\ntitle: T\nfile: a/BELL") fails Problem {
