@@ -161,6 +161,17 @@ test "a contribution can't add markup to a sheet" with scenarios {
   })
 }
 
+test "a line of verse asks for its own spacing to be kept" with scenarios {
+  with_issue(() => {
+    write_file("issue/poems/rain.txt", "you          me")
+    expect run_command("issue out").exit_code == 0
+    line = written("02-sheet-1-back.svg")
+      .split_text("<text")
+      .first_where(part => part.contains(">you          me<"))
+    expect line?.contains(`xml:space="preserve"`) == true
+  })
+}
+
 fn all_written() -> List<Text> {
   ["reading-copy.txt", "folding.txt", "01-sheet-1-front.svg", "02-sheet-1-back.svg"].map(
     name => written(name)

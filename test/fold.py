@@ -14,6 +14,7 @@ from collections import namedtuple
 from pathlib import Path
 
 SVG = "{http://www.w3.org/2000/svg}"
+SPACE = "{http://www.w3.org/XML/1998/namespace}space"
 MARGIN = 1200
 PAPER = {"A3": (420, 297), "A4": (297, 210), "A5": (210, 148), "Letter": (279.4, 215.9),
          "Legal": (355.6, 215.9), "Tabloid": (431.8, 279.4)}
@@ -50,6 +51,7 @@ def corners(shape):
 
 def marks(shape):
     if shape.tag == SVG + "text":
+        assert shape.get(SPACE) == "preserve", (shape.text, "may lose its spacing in a browser")
         x, y, length = (int(shape.get(name)) for name in ("x", "y", "textLength"))
         return [(shape.text, int(shape.get("font-size")), (x, y), (x + length, y))]
 
@@ -64,7 +66,7 @@ def read_side(path, paper):
     assert tuple(float(root.get(side).removesuffix("mm")) for side in ("width", "height")) == paper
     width, height = (round(100 * side) for side in paper)
     assert root.get("viewBox") == f"0 0 {width} {height}"
-    assert root.get("{http://www.w3.org/XML/1998/namespace}space") == "preserve"
+    assert root.get(SPACE) == "preserve"
     assert [child.tag.removeprefix(SVG) for child in root] == ["rect", "g", "g"]
     for group in root.iter(SVG + "g"):
         move = re.fullmatch(r"translate\((\d+) (\d+)\)( rotate\(180\))?", group.get("transform"))
