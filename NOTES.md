@@ -32,6 +32,7 @@
   on a page alone. A stanza that's taller than a page is split.
 - A line of verse that's too wide continues on indented lines. A word that's wider than the page is
   broken with no hyphen. Tab stops in verse are four columns apart.
+- Each line of text on a sheet asks for its own spacing to be kept, as the drawing's root does.
 - A line of only spaces and invisible characters is blank. Several in a row count as one.
 - A text spread that fits on its left page gets a picture space on its right.
 - A spread or a filler that's too long, or a cover or a caption that doesn't fit, is refused.

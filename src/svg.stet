@@ -117,9 +117,10 @@ fn text(line: Line, row: Int, grid: Grid) -> Html {
     :bold | :banner => ("bold", "normal")
   }
 
+  // Each line asks for its own spacing, since a browser may ignore that on the root.
   """
     <text x="{x}" y="{baseline}" font-size="{size}" font-weight="{weight}" font-style="{slant}"
-      textLength="{length}" lengthAdjust="spacingAndGlyphs">{words}</text>
+      textLength="{length}" lengthAdjust="spacingAndGlyphs" xml:space="preserve">{words}</text>
 
     """
 }
