@@ -1,11 +1,7 @@
 # Notes
 
 ## Open questions about the spec
-- **Should a byline be searched for more than parts of names?** It isn't. So nothing is said of a
-  byline that has a private phone number, or a name that's run together, as in "samokafor_fan".
-- **Should every nine digits of a long run be refused, and not just the last?** The ticket says the
-  last. So `contact: 07700 900123 / 0161 496 0000` is one run, and doesn't stop the first number.
-  Nor does `contact: 07700 900123 (6pm)`. README.md says to give each number its own line.
+None.
 
 ## Rules that must always hold
 1. Folding and nesting the sheets gives every page once, upright and in order.
@@ -13,7 +9,7 @@
 3. A stanza that fits on one page is never split.
 4. Only each contributor's chosen byline is printed.
 5. Every word of every listed piece is printed, in order, and inside the margins.
-6. The contents list gives the page on which each piece really starts.
+6. The contents list gives the page on which each piece's title really is.
 7. The output folder holds one whole edition, with no sheet left from an earlier one, and none of
    the editor's files that were there when the run began is overwritten.
 8. If a part of a private name is printed as a word, outside its owner's byline, the editor is told
@@ -21,6 +17,10 @@
 9. A warning changes nothing in OUT.
 10. No message or warning repeats a private detail, a part of one, or a refused note. A file's name
     is given as listed.
+11. Nothing on a shared page overlaps.
+12. Sharing never splits a picture, or a poem that fits on one page.
+13. Spreads, pictures with no `height`, fillers, the covers and the contents share a page with
+    nothing.
 
 ## Other rules
 - Each sheet is folded once, so it carries four pages.
@@ -34,7 +34,15 @@
   broken with no hyphen. Tab stops in verse are four columns apart.
 - Each line of text on a sheet asks for its own spacing to be kept, as the drawing's root does.
 - A line of only spaces and invisible characters is blank. Several in a row count as one.
-- A text spread that fits on its left page gets a picture space on its right.
+- A text spread that fits on its left page gets a picture space on its right. That isn't a listed
+  picture, so the instructions give its frame no title.
+- `yes` and `no` may have capitals, as `sheet` and `flip` may. A `height` is just digits: `60mm` and
+  `+60` are mistakes.
+- `new-page` is allowed on a spread or a filler, and without `share-pages`, but changes nothing there.
+- `height` works on a spread or a filler too. A frame is always as wide as the text, or on a spread
+  runs from the left page's text to the right page's.
+- A `height` that's too great is refused at the picture's heading, however many digits it has, and
+  even on a filler that isn't used.
 - A spread or a filler that's too long, or a cover or a caption that doesn't fit, is refused.
 - An empty contribution is refused, and so are control characters and text-direction marks.
 - A zine needs at least one piece that isn't a filler. A piece with no `by` has no byline.
@@ -48,12 +56,16 @@
   script with no spaces, such as Chinese or Thai, they're matched anywhere. A match may begin or end
   at a vowel sign, as in Hindi or Bengali, but doesn't borrow the end of a contraction: "can't. I'm"
   isn't Tim.
+- Only the last nine digits of a run are refused. So `contact: 07700 900123 / 0161 496 0000`, which
+  is one run, doesn't stop the first number. Nor does `contact: 07700 900123 (6pm)`.
 - Only a letter ends a run of digits: a line break or a symbol doesn't. Digits of any script count.
 - A detail that's in its owner's byline, word for word, isn't private.
 - A part of a name isn't found across a space or punctuation, but is across an apostrophe or an
   invisible character. "O'Neill" has the parts Neill and ONeill, and "Marlowe-Singh" has Marlowe and
   Singh. "We'll" isn't Well. In a script with no spaces, a part is what the `name` has between its
   spaces, and it's found anywhere.
+- A byline is searched only for parts of names. So nothing is said of one that has a private phone
+  number, or a name that's run together, as in "samokafor_fan".
 - Fillers and bylines are searched even if they aren't used.
 - Warnings are in order of the name's line, then zine.txt, then the other files as they're first
   listed. A file that's listed twice under one name is warned of once.
