@@ -53,16 +53,17 @@ fn steps(magazine: Magazine, flip: Flip) -> List<Text> {
 fn picture_step(magazine: Magazine) -> Text? {
   var places = List<Text>()
   for index, page in magazine.pages {
-    frame = page.frame else continue
     number = index + 1
-    match frame.part {
-      :whole => places.push("page {number}")
-      :left_half => {
-        // Only the middle two pages share a sheet.
-        cut = if number == magazine.pages.size / 2 { "in one piece" } else { "cut in half" }
-        places.push("across pages {number} and {number + 1} ({cut})")
+    for frame in page.frames {
+      match frame.part {
+        :whole => places.push("page {number}")
+        :left_half => {
+          // Only the middle two pages share a sheet.
+          cut = if number == magazine.pages.size / 2 { "in one piece" } else { "cut in half" }
+          places.push("across pages {number} and {number + 1} ({cut})")
+        }
+        :right_half => {}
       }
-      :right_half => {}
     }
   }
 

@@ -16,4 +16,5 @@ pub data Frame { first_row: Int, rows: Int, part: Part }
 // A picture on a spread runs through the fold, so each page has half of its frame.
 pub type Part = whole | left_half | right_half
 
-pub data Page { lines: List<Line> = [], frame: Frame? = none }
+// The frames are in order from the top.
+pub data Page { lines: List<Line> = [], frames: List<Frame> = [] }

@@ -19,7 +19,7 @@ fn page_rows(page: Page, columns: Int) -> List<Text> {
     if line.is_centred { "{unicode.center(line.text, columns).trim_end()}" } else { line.text }
   })
 
-  if page.frame is some(frame) {
+  for frame in page.frames {
     rows.grow_to(max(rows.size, frame.first_row + frame.rows), "")
     for row in 0..frame.rows { rows[frame.first_row + row] = frame_row(frame, row, columns) }
   }

@@ -61,7 +61,7 @@ fn group(placed: Half) -> Html {
 }
 
 fn page_parts(number: Int, magazine: Magazine, sheet: Sheet) -> List<Html> {
-  // It has each line of that page in its own row, and the page's frame. The only other parts are
+  // It has each line of that page in its own row, and the page's frames. The only other parts are
   // the front cover's border and the page number.
   claim every row, line in magazine.pages[number - 1].lines {
     if line.text != "" {
@@ -69,13 +69,13 @@ fn page_parts(number: Int, magazine: Magazine, sheet: Sheet) -> List<Html> {
     }
   }
 
-  claim if magazine.pages[number - 1].frame is some(frame) {
+  claim every frame in magazine.pages[number - 1].frames {
     any part in result { identical(part, picture_space(frame, magazine.grid, sheet)) }
   }
 
   claim result.size
     == magazine.pages[number - 1].lines.count(line => line.text != "")
-      + Int(magazine.pages[number - 1].frame is not none)
+      + magazine.pages[number - 1].frames.size
       + Int(number == 1)
       + Int(magazine.shows_number(number))
 
@@ -87,7 +87,7 @@ fn page_parts(number: Int, magazine: Magazine, sheet: Sheet) -> List<Html> {
     if not line.text.is_empty() { parts.push(text(line, row, grid)) }
   }
 
-  if page.frame is some(frame) { parts.push(picture_space(frame, grid, sheet)) }
+  for frame in page.frames { parts.push(picture_space(frame, grid, sheet)) }
   if magazine.shows_number(number) {
     // The number is in the corner that's away from the fold.
     digits = if number % 2 == 0 { "{number}" } else { "{number}".pad_start(grid.columns) }

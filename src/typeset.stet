@@ -172,7 +172,7 @@ fn text_pages(piece: Piece, body: [Block], grid: Grid) -> List<Page> {
     :spread => {
       if pages.size > 2 { fail too_long(piece, "a spread has two pages", pages.size) }
       if pages.size == 1 {
-        pages.push(Page { frame: Frame { first_row: 0, rows: grid.rows, part: :whole } })
+        pages.push(Page { frames: [Frame { first_row: 0, rows: grid.rows, part: :whole }] })
 
         // The added page moves no stanza.
         prove every at, stanza in body {
@@ -214,10 +214,10 @@ fn picture_pages(piece: Piece, caption: Text?, grid: Grid) -> List<Page> {
   prove line_letters(below) == letters(caption else "")
   lines = above + List.filled(rows, Line {}) + below
   frame = Frame { first_row: above.size, rows, part: :whole }
-  if piece.role != :spread { return [Page { lines, frame }] }
+  if piece.role != :spread { return [Page { lines, frames: [frame] }] }
   [
-    Page { lines, frame: Frame { ..frame, part: :left_half } },
-    Page { frame: Frame { ..frame, part: :right_half } },
+    Page { lines, frames: [Frame { ..frame, part: :left_half }] },
+    Page { frames: [Frame { ..frame, part: :right_half }] },
   ]
 }
 

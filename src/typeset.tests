@@ -1,3 +1,4 @@
+import ./page { Part }
 import ./zine { Body, Role }
 
 // This is the smallest grid, of 15 columns and 9 rows.
@@ -10,6 +11,8 @@ fn set(role: Role, body: Body) -> List<Page> {
 fn texts(pages: [Page]) -> List<Text> {
   pages.map(page => page.lines.map(line => line.text).join("/"))
 }
+
+fn Page.parts(self) -> List<Part> { @frames.map(frame => frame.part) }
 
 test "a story's lines are joined and wrapped, and a poem's are kept" {
   text = "one\ntwo three four five\n \n\u{a0}\n\tsix"
@@ -37,12 +40,12 @@ test "a stanza is measured after its lines are wrapped" {
 test "a picture takes the rows between its title and its caption" {
   pages = set(:ordinary, :picture("August"))
   expect texts(pages) == ["T////////August"]
-  expect pages[0].frame == Frame { first_row: 2, rows: 5, part: :whole }
+  expect pages[0].frames == [Frame { first_row: 2, rows: 5, part: :whole }]
 }
 
 test "a spread has both halves of a picture, or a picture space opposite a short text" {
-  expect set(:spread, :picture(none)).map(page => page.frame?.part) == [:left_half, :right_half]
-  expect set(:spread, :poem("a")).map(page => page.frame?.part) == [none, :whole]
+  expect set(:spread, :picture(none)).map(page => page.parts()) == [[:left_half], [:right_half]]
+  expect set(:spread, :poem("a")).map(page => page.parts()) == [[], [:whole]]
 }
 
 test "what doesn't fit is refused, and never cut" {
