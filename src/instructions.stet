@@ -2,6 +2,7 @@
 import unicode
 import ./folding { Flip, Side }
 import ./magazine { Magazine }
+import ./paper { Sheet, millimetre }
 import ./wrap
 import ./zine { Printing }
 
@@ -17,6 +18,10 @@ pub fn text(magazine: Magazine, printing: Printing, sides: [Side], names: [Text]
     out.add("\n{index + 1}. {wrap.prose(step, columns).join("\n   ")}\n")
   }
 
+  if has_frames(magazine) {
+    out.add("\nThe frames, in reading order:\n\n{frame_table(magazine, printing.sheet)}")
+  }
+
   out + "\nThe files, in printing order:\n\n" + side_table(sides, names)
 }
 
@@ -30,7 +35,12 @@ fn steps(magazine: Magazine, flip: Flip) -> List<Text> {
     "Try sheet 1 first. Page 2 should be behind the front cover, the same way up. If it isn't, "
       + "change 'flip' in zine.txt, and make the sheets again.",
   ]
-  if picture_step(magazine) is some(step) { steps.push(step) }
+  if has_frames(magazine) {
+    steps.push(
+      "Trim each picture to its frame, as listed below. Paste the pictures into the frames on one "
+        + "printed set, the same way up as the page numbers, and copy that set."
+    )
+  }
 
   steps.push("Lay sheet 1 down with the covers underneath, and page 2 upright on the left.")
   if sheets > 1 {
@@ -50,26 +60,33 @@ fn steps(magazine: Magazine, flip: Flip) -> List<Text> {
   steps
 }
 
-fn picture_step(magazine: Magazine) -> Text? {
-  var places = List<Text>()
+fn has_frames(magazine: Magazine) -> Bool { magazine.pages.any(page => not page.frames.is_empty()) }
+
+fn frame_table(magazine: Magazine, sheet: Sheet) -> Text {
+  grid = magazine.grid
+  text_width = grid.columns * grid.column_width
+  var rows: List<List<Text>> = [["Where", "Width", "Height", "Picture"]]
   for index, page in magazine.pages {
     number = index + 1
     for frame in page.frames {
-      match frame.part {
-        :whole => places.push("page {number}")
+      (place, width) = match frame.part {
+        :whole => ("page {number}", text_width)
         :left_half => {
           // Only the middle two pages share a sheet.
           cut = if number == magazine.pages.size / 2 { "in one piece" } else { "cut in half" }
-          places.push("across pages {number} and {number + 1} ({cut})")
+
+          // It reaches to the same place on the next page as a whole frame does on this one.
+          ("across pages {number} and {number + 1} ({cut})", sheet.page_width() + text_width)
         }
-        :right_half => {}
+        :right_half => continue
       }
+
+      height = frame.rows * grid.row_height
+      rows.push([place, "{width / millimetre} mm", "{height / millimetre} mm", frame.title else ""])
     }
   }
 
-  if places.is_empty() { return none }
-  "Paste the pictures into the frames on one printed set, the same way up as the page numbers, and "
-    + "copy that set. They go here: {places.join("; ")}."
+  unicode.format_table(rows, [:left, :right, :right, :left])
 }
 
 fn side_table(sides: [Side], names: [Text]) -> Text {

@@ -109,9 +109,9 @@ test "the instructions for two sheets, with spreads in and off the middle" with 
       2. Try sheet 1 first. Page 2 should be behind the front cover, the same way up.
          If it isn't, change 'flip' in zine.txt, and make the sheets again.
 
-      3. Paste the pictures into the frames on one printed set, the same way up as
-         the page numbers, and copy that set. They go here: across pages 4 and 5 (in
-         one piece); across pages 6 and 7 (cut in half).
+      3. Trim each picture to its frame, as listed below. Paste the pictures into the
+         frames on one printed set, the same way up as the page numbers, and copy
+         that set.
 
       4. Lay sheet 1 down with the covers underneath, and page 2 upright on the left.
 
@@ -123,6 +123,12 @@ test "the instructions for two sheets, with spreads in and off the middle" with 
       7. Open it at pages 4 and 5, and staple twice through the fold from outside.
 
       8. Leaf through it, and check it against reading-copy.txt.
+
+      The frames, in reading order:
+
+      Where                                 Width  Height  Picture
+      across pages 4 and 5 (in one piece)  181 mm   54 mm  Pride
+      across pages 6 and 7 (cut in half)   181 mm   54 mm  Pride
 
       The files, in printing order:
 
@@ -136,11 +142,18 @@ test "the instructions for two sheets, with spreads in and off the middle" with 
   })
 }
 
-test "the instructions give the page of a picture that isn't a spread" with scenarios {
+fn frames_listed() -> List<Text> {
+  steps = written("folding.txt")
+  listed = steps.cut_text("in reading order:\n\n").1 else panic("no frames are listed")
+  listed.cut_text("\n\n").0.lines()[1..].map(line => line.words().list().join(" "))
+}
+
+test "the instructions give each frame's page and size, and any picture's title" with scenarios {
   with_issue(() => {
-    write_file("issue/zine.txt", "{list}\n[picture]\ntitle: Urn\n[filler picture]")
+    short = "[spread poem]\ntitle: Again\nfile: poems/rain.txt"
+    write_file("issue/zine.txt", "{list}\n[picture]\ntitle: Urn\n{short}\n[filler picture]")
     expect run_command("issue out").exit_code == 0
-    expect written("folding.txt").words().list().join(" ").contains("They go here: page 4; page 5.")
+    expect frames_listed() == ["page 4 76 mm 76 mm Urn", "page 5 76 mm 98 mm", "page 7 76 mm 98 mm"]
   })
 }
 
@@ -149,7 +162,7 @@ test "a single sheet of text needs no paste and no staples" with scenarios {
     expect run_command("issue out").exit_code == 0
     steps = written("folding.txt")
     expect steps.contains("short edge") and steps.contains("4. Fold")
-    expect not ["Paste", "staple", "upside down"].any(word => steps.contains(word))
+    expect not ["Paste", "frame", "staple", "upside down"].any(word => steps.contains(word))
   })
 }
 

@@ -10,8 +10,9 @@ pub table Style | scale: Int {
 
 pub data Line { text: Text = "", style: Style = :plain, is_centred: Bool = false }
 
-// A space for a picture, which covers `rows` empty rows from `first_row`.
-pub data Frame { first_row: Int, rows: Int, part: Part }
+// A space for a picture, which covers `rows` empty rows from `first_row`. The picture's title
+// is for the instructions, and isn't drawn as part of the frame.
+pub data Frame { first_row: Int, rows: Int, part: Part, title: Text? = none }
 
 // A picture on a spread runs through the fold, so each page has half of its frame.
 pub type Part = whole | left_half | right_half

@@ -1,6 +1,8 @@
 // Sheet sizes, and the grid of characters that fits on a page. Lengths are in hundredths of a
 // millimetre.
 
+pub const millimetre = 100
+
 // A sheet lies landscape, so a page is half of its width.
 pub table Sheet | label: Str | width: Int | height: Int {
   a3            | "A3"       | 42_000     | 29_700

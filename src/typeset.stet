@@ -213,7 +213,7 @@ fn picture_pages(piece: Piece, caption: Text?, grid: Grid) -> List<Page> {
   prove line_letters(above) == line_letters(heading(piece, grid))
   prove line_letters(below) == letters(caption else "")
   lines = above + List.filled(rows, Line {}) + below
-  frame = Frame { first_row: above.size, rows, part: :whole }
+  frame = Frame { first_row: above.size, rows, part: :whole, title: piece.title }
   if piece.role != :spread { return [Page { lines, frames: [frame] }] }
   [
     Page { lines, frames: [Frame { ..frame, part: :left_half }] },

@@ -40,7 +40,7 @@ test "a stanza is measured after its lines are wrapped" {
 test "a picture takes the rows between its title and its caption" {
   pages = set(:ordinary, :picture("August"))
   expect texts(pages) == ["T////////August"]
-  expect pages[0].frames == [Frame { first_row: 2, rows: 5, part: :whole }]
+  expect pages[0].frames == [Frame { first_row: 2, rows: 5, part: :whole, title: "T" }]
 }
 
 test "a spread has both halves of a picture, or a picture space opposite a short text" {
