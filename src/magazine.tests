@@ -28,8 +28,8 @@ fn piece(id: Int, draft: Draft) -> Piece {
   (role, body): (Role, Body) = match draft {
     :story(paragraphs, words) => (:ordinary, :story(text(id, paragraphs, words)))
     :poem(stanzas, lines) => (:ordinary, :poem(text(id, stanzas, lines)))
-    :picture => (:ordinary, :picture(none))
-    :spread_picture => (:spread, :picture(none))
+    :picture => (:ordinary, :picture(none, none))
+    :spread_picture => (:spread, :picture(none, none))
     :spread_poem => (:spread, :poem(text(id, 2, 5)))
     :filler => (:filler, :poem("filler"))
   }
@@ -179,7 +179,7 @@ fn Offer.piece(self) -> Piece {
     } else {
       []
     },
-    body: if verse.is_empty() { :picture(none) } else { :poem(verse) },
+    body: if verse.is_empty() { :picture(none, none) } else { :poem(verse) },
   }
 }
 

@@ -654,3 +654,22 @@ test "no message repeats a private detail, wherever in the list it's typed" with
     }
   })
 }
+
+// The pages have 58 columns and 38 rows, and the next line of the list is line 5.
+const a4 = "title: Crumbs\nsheet: A4\nflip: short edge\ntype-size: 10\n"
+
+fn run_list(source: Str) -> CommandResult {
+  write_file("issue/zine.txt", source)
+  run_command("issue out")
+}
+
+test "a picture that's too tall is refused, with the greatest height that fits" with scenarios {
+  with_issue(() => {
+    picture = "{a4}\n[picture]\ntitle: One\nheight: "
+    expect run_list("{picture}{each("165", "99999999999999999999999")}\n") == refused(
+      "zine.txt:6: this picture is too tall for its page; the greatest 'height' that fits is 164"
+    )
+    expect run_list("{picture}164\n").exit_code == 0
+    expect frames_listed() == ["page 3 122 mm 164 mm One"]
+  })
+}

@@ -4,10 +4,10 @@ part proofs/typeset
 import unicode
 import ./flow { Block, all_lines, block_lines, inked }
 import ./page { Frame, Line, Page, Style }
-import ./paper { Grid }
+import ./paper { Grid, millimetre }
 import ./sections { Problem }
 import ./wrap { all_letters, letters }
-import ./zine { Piece }
+import ./zine { Millimetres, Piece }
 
 const min_picture_rows = 3
 
@@ -36,7 +36,7 @@ pub fn piece_pages(piece: Piece, grid: Grid) -> List<Page> {
   match piece.body {
     :story(text) => text_pages(piece, paragraphs(text, grid), grid)
     :poem(text) => text_pages(piece, stanzas(text, grid), grid)
-    :picture(caption) => picture_pages(piece, caption, grid)
+    :picture(caption, height) => picture_pages(piece, caption, height, grid)
   }
 }
 
@@ -192,7 +192,7 @@ fn too_long(piece: Piece, rule: Str, pages: Int) -> Problem {
   Problem { line: piece.line, message: "{rule}, but this one needs {pages}" }
 }
 
-fn picture_pages(piece: Piece, caption: Text?, grid: Grid) -> List<Page> {
+fn picture_pages(piece: Piece, caption: Text?, height: Millimetres?, grid: Grid) -> List<Page> {
   claim if succeeds {
     line_letters(all_lines(result)) == line_letters(heading(piece, grid)) + letters(caption else "")
   }
@@ -201,14 +201,7 @@ fn picture_pages(piece: Piece, caption: Text?, grid: Grid) -> List<Page> {
   if not above.is_empty() { above.push(Line {}) }
   if not below.is_empty() { below.insert(0, Line {}) }
 
-  rows = grid.rows - above.size - below.size
-  if rows < min_picture_rows {
-    fail Problem {
-      line: piece.line,
-      message: "the title and caption leave no room for the picture",
-    }
-  }
-
+  rows = frame_rows(piece, height, grid.rows - above.size - below.size, grid)
   proof no_letters(List.filled(rows, Line {}))
   prove line_letters(above) == line_letters(heading(piece, grid))
   prove line_letters(below) == letters(caption else "")
@@ -221,12 +214,35 @@ fn picture_pages(piece: Piece, caption: Text?, grid: Grid) -> List<Page> {
   ]
 }
 
+// A picture with no height takes all of the `room`, which is in rows.
+fn frame_rows(piece: Piece, height: Millimetres?, room: Int, grid: Grid) -> Int {
+  claim if succeeds { min_picture_rows <= result <= room }
+
+  if room < min_picture_rows {
+    fail Problem {
+      line: piece.line,
+      message: "the title and caption leave no room for the picture",
+    }
+  }
+
+  wanted = height else return room
+  greatest = room * grid.row_height / millimetre
+  if wanted > greatest {
+    fail Problem {
+      line: piece.line,
+      message: "this picture is too tall for its page; the greatest 'height' that fits is {greatest}",
+    }
+  }
+
+  max((wanted * millimetre).ceil_div(grid.row_height), min_picture_rows)
+}
+
 pub spec fn line_letters(lines: [Line]) -> [u8] { lines.flat_map(line => letters(line.text)) }
 
 pub spec fn piece_letters(piece: Piece) -> [u8] {
   body = match piece.body {
     :story(text) | :poem(text) => text_letters(text)
-    :picture(caption) => letters(caption else "")
+    :picture(caption, _) => letters(caption else "")
   }
 
   letters(piece.title else "") + credit_letters(piece) + body

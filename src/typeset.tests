@@ -1,4 +1,5 @@
 import ./page { Part }
+import ./paper { Points, Sheet }
 import ./zine { Body, Role }
 
 // This is the smallest grid, of 15 columns and 9 rows.
@@ -38,13 +39,14 @@ test "a stanza is measured after its lines are wrapped" {
 }
 
 test "a picture takes the rows between its title and its caption" {
-  pages = set(:ordinary, :picture("August"))
+  pages = set(:ordinary, :picture("August", none))
   expect texts(pages) == ["T////////August"]
   expect pages[0].frames == [Frame { first_row: 2, rows: 5, part: :whole, title: "T" }]
 }
 
 test "a spread has both halves of a picture, or a picture space opposite a short text" {
-  expect set(:spread, :picture(none)).map(page => page.parts()) == [[:left_half], [:right_half]]
+  expect set(:spread, :picture(none, none)).map(page => page.parts())
+    == [[:left_half], [:right_half]]
   expect set(:spread, :poem("a")).map(page => page.parts()) == [[], [:whole]]
 }
 
@@ -61,10 +63,55 @@ test "what doesn't fit is refused, and never cut" {
     withheld: none,
   }
 
-  expect set(:ordinary, :picture("word ".repeat(10))) fails Problem { line: 7, .. }
+  expect set(:ordinary, :picture("word ".repeat(10), none)) fails Problem { line: 7, .. }
 }
 
 test "an untitled filler starts at the top" {
   filler = Piece { line: 7, role: :filler, title: none, bylines: [], body: :poem("a") }
   expect texts(piece_pages(filler, small)) == ["a"]
+}
+
+// A row of the small grid is 10.99 mm tall.
+test "a height gets the fewest rows that reach it, and the caption follows the frame" {
+  (height, rows) = each((1, 3), (32, 3), (33, 4), (43, 4), (44, 5), (54, 5))
+  pages = set(each(Role.ordinary, :filler), :picture("August", height))
+  expect texts(pages) == ["T/{"/".repeat(rows + 2)}August"]
+  expect pages[0].frames == [Frame { first_row: 2, rows, part: :whole, title: "T" }]
+}
+
+test "both halves of a spread have its height" {
+  frames = set(:spread, :picture(none, 40)).flat_map(page => page.frames)
+  expect frames.map(frame => (frame.first_row, frame.rows)) == [(2, 4), (2, 4)]
+}
+
+test "no height is offered if none would fit" {
+  expect set(:ordinary, :picture("word ".repeat(10), each(1, 500))) fails Problem {
+    line: 7,
+    message: "the title and caption leave no room for the picture",
+    withheld: none,
+  }
+}
+
+test "the height that's offered is the greatest that fits" (sheet: Sheet, points: Points) {
+  grid = paper.grid(sheet, points)
+  caption = each(none, "August")
+  room = grid.rows - if caption is none { 2 } else { 4 }
+  greatest = (room * grid.row_height) / 100
+  picture = Piece {
+    line: 7,
+    role: :ordinary,
+    title: "T",
+    bylines: [],
+    body: :picture(caption, greatest),
+  }
+
+  expect piece_pages(picture, grid)[0].lines.size == grid.rows
+  expect piece_pages(
+    Piece { ..picture, body: :picture(caption, greatest + 1) },
+    grid,
+  ) fails Problem {
+    line: 7,
+    message: "this picture is too tall for its page; the greatest 'height' that fits is {greatest}",
+    withheld: none,
+  }
 }

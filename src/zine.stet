@@ -15,7 +15,8 @@ pub data Printing { sheet: Sheet, flip: Flip, points: Points }
 // `line` is where the piece's heading is in the list. Only a filler may have no title.
 pub data Piece { line: Int, role: Role, title: Text?, bylines: List<Byline>, body: Body }
 pub type Role = ordinary | spread | filler
-pub type Body = story(Text) | poem(Text) | picture(caption: Text?)
+pub type Body = story(Text) | poem(Text) | picture(caption: Text?, height: Millimetres?)
+pub type Millimetres = Size where it >= 1
 
 type Kind = story | poem | picture
 
@@ -121,7 +122,7 @@ fn check_privacy(
         file = section.required("file").value
         found.add_file(file, roster.check_printable(text, "this text", piece.line, file))
       }
-      :picture(caption) => {
+      :picture(caption, _) => {
         parts = roster.check_printable(caption else "", "this caption", piece.line)
         found.add_field(section, "caption", parts)
       }
@@ -199,17 +200,29 @@ fn parse_piece(
     "expected [contributor ID], [story], [poem] or [picture], or one such as [spread poem] or "
       + "[filler picture]"
   )
-  section.allow_only(["title", "by", if kind == :picture { "caption" } else { "file" }])
+  if kind == :picture {
+    section.allow_only(["title", "by", "caption", "height"])
+  } else {
+    section.allow_only(["title", "by", "file"])
+  }
+
   title = if role == :filler { section.optional("title") } else { section.required("title") }
   bylines = if section.optional("by") is some(by) { roster.credit(by) } else { [] }
   body: Body = match kind {
     :story => :story(load(section.required("file"), read_text))
     :poem => :poem(load(section.required("file"), read_text))
-    :picture => :picture(section.optional("caption")?.value)
+    :picture => :picture(section.optional("caption")?.value, parse_height(section))
   }
 
   line = section.line else panic("a section with a heading has a line")
   Piece { line, role, title: title?.value, bylines, body }
+}
+
+// A number that's too large to hold is too tall for any page, and is refused as that later.
+fn parse_height(section: Section) -> Millimetres? {
+  field = try section.optional("height")
+  if field.value.bytes.parse_size_clamped() is some(height) and height >= 1 { return height }
+  fail field.problem("'height' is a whole number of millimetres above zero, as in 'height: 60'")
 }
 
 fn load(file: Field, read_text: fn(Field) -> Text fails Problem) -> Text {
@@ -243,7 +256,7 @@ spec fn is_piece_of(section: Section, piece: Piece) -> Bool {
     and match piece.body {
       :story(_) => section.heading.last() == "story"
       :poem(_) => section.heading.last() == "poem"
-      :picture(caption) =>
+      :picture(caption, _) =>
         section.heading.last() == "picture" and caption == section.value_of("caption")
     }
 }

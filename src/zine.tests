@@ -29,7 +29,7 @@ test "a whole list, whose contributors may come after their pieces" {
   expect zine.printing == Printing { sheet: :letter, flip: :long_edge, points: 12 }
   expect zine.pieces.map(piece => piece.role) == [:ordinary, :spread, :filler]
   expect zine.pieces.map(piece => piece.body)
-    == [:story("one\ntwo"), :picture("August"), :poem("three")]
+    == [:story("one\ntwo"), :picture("August", none), :poem("three")]
   expect zine.pieces[0].bylines.map(byline => byline.text) == ["S."]
 }
 
@@ -129,4 +129,23 @@ test "a text that doesn't have the name isn't refused" {
 fn refusal(source: Str) -> Text? {
   _ = parsed(source) catch problem { return problem.message }
   none
+}
+
+test "any picture may have a height" {
+  heading = each("picture", "spread picture", "filler picture")
+  zine = parsed("{settings}[{heading}]\ntitle: T\nheight: 60\n[picture]\ntitle: U")
+  expect zine.pieces.map(piece => piece.body) == [:picture(none, 60), :picture(none, none)]
+}
+
+test "a height that isn't whole millimetres above zero is refused at its line" {
+  height = each("0", "000", "-5", "+60", "6.5", "60mm", "6 0", "tall")
+  expect parsed("{settings}[picture]\ntitle: T\nheight: {height}") fails Problem { line: 6, .. }
+}
+
+test "only a picture has a height" {
+  heading = each("story", "poem", "spread poem", "filler story")
+  expect parsed("{settings}[{heading}]\ntitle: T\nheight: 60\nfile: a") fails Problem {
+    line: 6,
+    ..,
+  }
 }
