@@ -104,7 +104,7 @@ fn add_block(edit pages: List<Page>, block: Block, rows: Rows) {
 
 // Returns how many rows have to be free for the block to begin on this page. A block that may be
 // split doesn't leave its first line alone at the foot.
-fn rows_needed(block: Block, rows: Rows) -> Int {
+pub fn rows_needed(block: Block, rows: Rows) -> Int {
   size = block.lines.size
   if block.is_kept_together and size <= rows { size } else { min(size, 2) }
 }

@@ -1,4 +1,4 @@
-// Sets one piece on pages of its own.
+// Sets one piece, as if nothing else were on its pages.
 part proofs/typeset
 
 import unicode
@@ -11,7 +11,8 @@ import ./zine { Millimetres, Piece }
 
 const min_picture_rows = 3
 
-pub fn piece_pages(piece: Piece, grid: Grid) -> List<Page> {
+// The piece begins on row `top`, and the rows above that are left empty.
+pub fn piece_pages(piece: Piece, grid: Grid, top: Size = 0) -> List<Page> {
   claim if succeeds {
     match piece.role {
       :ordinary => result.size >= 1
@@ -26,7 +27,9 @@ pub fn piece_pages(piece: Piece, grid: Grid) -> List<Page> {
 
   // The pages have the title, the bylines and the text, letter for letter, and nothing else.
   claim if succeeds { line_letters(all_lines(result)) == piece_letters(piece) }
-  claim if succeeds and heading(piece, grid).first() is some(top) { result[0].lines.first() == top }
+  claim if succeeds and top < grid.rows and heading(piece, grid).first() is some(title) {
+    result[0].lines.get(top) == title
+  }
 
   // A stanza that fits on one page is never split.
   claim if succeeds and piece.body is :poem(text) {
@@ -34,10 +37,25 @@ pub fn piece_pages(piece: Piece, grid: Grid) -> List<Page> {
   }
 
   match piece.body {
-    :story(text) => text_pages(piece, paragraphs(text, grid), grid)
-    :poem(text) => text_pages(piece, stanzas(text, grid), grid)
-    :picture(caption, height) => picture_pages(piece, caption, height, grid)
+    :story(text) => text_pages(piece, paragraphs(text, grid), grid, top)
+    :poem(text) => text_pages(piece, stanzas(text, grid), grid, top)
+    :picture(caption, height) => picture_pages(piece, caption, height, grid, top)
   }
+}
+
+// Returns how many rows have to be free for the piece to begin partway down a page.
+pub fn opening_rows(piece: Piece, grid: Grid) -> Int {
+  head = heading(piece, grid).size
+  body = match piece.body {
+    :story(text) => paragraphs(text, grid)
+    :poem(text) => stanzas(text, grid)
+    :picture(_, _) => return piece_pages(piece, grid)[0].lines.size
+  }
+
+  whole = head + body.sum(block => 1 + block.lines.size)
+  if piece.body is :poem(_) and whole <= grid.rows { return whole }
+  first = body.first() else panic("an empty contribution is refused")
+  head + 1 + flow.rows_needed(first, grid.rows)
 }
 
 // Returns the piece's bylines as one phrase, which is empty if it has none.
@@ -62,6 +80,8 @@ pub fn heading(piece: Piece, grid: Grid) -> List<Line> {
   prose_lines(piece.title else "", :bold, grid.columns)
     + prose_lines(credit(piece), :italic, grid.columns)
 }
+
+fn lowered(lines: [Line], top: Size) -> List<Line> { List.filled(top, Line {}) + lines }
 
 // Returns the groups of lines between blank lines.
 fn groups(text: Str) -> List<List<Text>> {
@@ -143,7 +163,7 @@ fn verse_lines(typed: [Text], columns: wrap.Columns) -> List<Line> {
   lines
 }
 
-fn text_pages(piece: Piece, body: [Block], grid: Grid) -> List<Page> {
+fn text_pages(piece: Piece, body: [Block], grid: Grid, top: Size) -> List<Page> {
   claim if succeeds {
     line_letters(all_lines(result))
       == line_letters(heading(piece, grid)) + line_letters(block_lines(body))
@@ -153,7 +173,9 @@ fn text_pages(piece: Piece, body: [Block], grid: Grid) -> List<Page> {
     keeps_whole(heading(piece, grid), body, grid.rows, result)
   }
 
-  var blocks: List<Block> = [Block { lines: heading(piece, grid), is_kept_together: true }]
+  var blocks: List<Block> = [
+    Block { lines: lowered(heading(piece, grid), top), is_kept_together: true },
+  ]
   blocks.extend(body)
   var pages = flow.flow(blocks, grid.rows)
   spec flowed = pages
@@ -192,7 +214,13 @@ fn too_long(piece: Piece, rule: Str, pages: Int) -> Problem {
   Problem { line: piece.line, message: "{rule}, but this one needs {pages}" }
 }
 
-fn picture_pages(piece: Piece, caption: Text?, height: Millimetres?, grid: Grid) -> List<Page> {
+fn picture_pages(
+  piece: Piece,
+  caption: Text?,
+  height: Millimetres?,
+  grid: Grid,
+  top: Size,
+) -> List<Page> {
   claim if succeeds {
     line_letters(all_lines(result)) == line_letters(heading(piece, grid)) + letters(caption else "")
   }
@@ -200,6 +228,7 @@ fn picture_pages(piece: Piece, caption: Text?, height: Millimetres?, grid: Grid)
   var above = heading(piece, grid), below = prose_lines(caption else "", :plain, grid.columns)
   if not above.is_empty() { above.push(Line {}) }
   if not below.is_empty() { below.insert(0, Line {}) }
+  above = lowered(above, top)
 
   rows = frame_rows(piece, height, grid.rows - above.size - below.size, grid)
   proof no_letters(List.filled(rows, Line {}))

@@ -115,3 +115,40 @@ test "the height that's offered is the greatest that fits" (sheet: Sheet, points
     withheld: none,
   }
 }
+
+fn titled(title: Str, body: Body) -> Piece {
+  Piece { line: 7, role: :ordinary, title, bylines: [], body }
+}
+
+test "a piece that begins partway down flows on to whole pages" {
+  expect texts(piece_pages(titled("T", :poem("1\n2\n\na\nb\n\nc")), small, 4))
+    == ["////T//1/2", "a/b//c"]
+  expect texts(piece_pages(titled("T", :story("abcdefghijk ".repeat(3))), small, 5))
+    == ["/////T//abcdefghijk/abcdefghijk", "abcdefghijk"]
+}
+
+test "a picture that begins partway down takes its frame with it" {
+  pages = piece_pages(titled("T", :picture("August", 1)), small, 2)
+  expect texts(pages) == ["//T//////August"]
+  expect pages[0].frames == [Frame { first_row: 4, rows: 3, part: :whole, title: "T" }]
+}
+
+fn opening(body: Body) -> Int { opening_rows(titled("T", body), small) }
+
+test "the opening of a picture, or of a poem that takes one page, is all of it" {
+  expect opening(:picture(none, 33)) == 6 and opening(:picture("August", 1)) == 7
+  expect opening(:poem("1\n\n2\n3")) == 6 and opening(:poem("1\n\n2\n3\n4\n5\n6")) == 9
+}
+
+test "a longer poem opens with its first stanza, or two rows of one that's taller than a page" {
+  expect opening(:poem("1\n\n2\n3\n4\n5\n6\n7")) == 3
+  expect opening(:poem("a\n".repeat(9))) == 11 and opening(:poem("a\n".repeat(10))) == 4
+}
+
+test "a story opens with two rows of its first paragraph, or its only row" {
+  expect opening(:story("abcdefghijk ".repeat(3))) == 4 and opening(:story("a\nb\n\nc")) == 3
+}
+
+test "an opening is counted after wrapping" {
+  expect opening_rows(titled("The last tram to Bury", :poem("this line is too wide")), small) == 5
+}
