@@ -4,8 +4,12 @@
 import ./folding { pages_per_sheet }
 import ./page { Page }
 
-// The pages of one listed piece.
-pub data Run { pages: List<Page>, is_spread: Bool }
+// The pages of one listed piece, which begins on row `top` of the first. If that isn't row 0, it
+// shares that page with the run before it.
+pub data Run { pages: List<Page>, is_spread: Bool, top: Size = 0 }
+
+// Returns the first free row on the run's last page.
+pub fn Run.bottom(self) -> Size { @pages.last()?.lines.size else 0 }
 
 pub data Bound { pages: List<Page>, first_pages: List<Int>, fillers_used: Int, blank_pages: Int }
 
@@ -22,6 +26,7 @@ pub fn first_pages(runs: [Run], pages_before: Size) -> List<Int> {
   for done, run in runs {
     invariant starts.size == done and next == page_after(runs, starts, pages_before, done)
 
+    if run.top > 0 { next -= 1 }
     if run.is_spread and next % 2 == 1 { next += 1 }
     starts.push(next)
     next += run.pages.size
@@ -61,8 +66,13 @@ pub fn bind(front: [Page], runs: [Run], fillers: [Page], back_cover: Page) -> Bo
       is_in_a_run(index + 1, runs, starts, done) or is_padding(book.pages[index], fillers)
     }
 
-    book.pad_to(starts[done] - 1, fillers)
-    book.pages.extend(run.pages)
+    if run.top > 0 {
+      book.pages[book.pages.size - 1].add_below(run.pages[0])
+      book.pages.extend(run.pages[1..])
+    } else {
+      book.pad_to(starts[done] - 1, fillers)
+      book.pages.extend(run.pages)
+    }
   }
 
   book.pad_to((book.pages.size + 1).round_up(pages_per_sheet) - 1, fillers)

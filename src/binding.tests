@@ -1,4 +1,4 @@
-import ./page { Line }
+import ./page { Frame, Line }
 
 // In these tests, each letter is one page, and a dot is a blank one.
 fn pages(letters: Str) -> List<Page> {
@@ -46,4 +46,25 @@ test "fillers are used once each, in order, before any blank" (shapes: List<Shap
   expect spare == (fillers + ".".repeat(spare.size)).first_bytes(spare.size).char_list()
   expect book.blank_pages == spare.count(letter => letter == '.')
   expect book.fillers_used == spare.size - book.blank_pages
+}
+
+// A run whose first page has `top` empty rows.
+fn lower(top: Size, letters: Str) -> Run {
+  var run = Run { ..piece(letters), top }
+  run.pages[0].lines = List.filled(top, Line {}) + run.pages[0].lines
+  run
+}
+
+test "a run that begins partway down goes on the page where the last one ended" {
+  book = bound([piece("ab"), lower(3, "c"), lower(6, "de"), lower(3, "f"), spread("LR")], "1")
+  expect book.first_pages == [3, 4, 4, 5, 6]
+  expect book.pages.map(page => page.lines.map(line => line.text).join("/"))
+    == ["<", "c", "a", "b///c///d", "e///f", "L", "R", ">"]
+}
+
+test "a shared page has the frames of all of its runs" {
+  var first = piece("a"), second = lower(3, "b")
+  first.pages[0].frames.push(Frame { first_row: 0, rows: 1, part: :whole })
+  second.pages[0].frames.push(Frame { first_row: 3, rows: 1, part: :whole })
+  expect bound([first, second], "").pages[2].frames.map(frame => frame.first_row) == [0, 3]
 }

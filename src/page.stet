@@ -19,3 +19,11 @@ pub type Part = whole | left_half | right_half
 
 // The frames are in order from the top.
 pub data Page { lines: List<Line> = [], frames: List<Frame> = [] }
+
+// Adds a page that was set with this one's rows left empty.
+pub fn Page.add_below(edit self, lower: Page) {
+  proved require @lines.size <= lower.lines.size
+
+  @lines.extend(lower.lines[@lines.size..])
+  @frames.extend(lower.frames)
+}
