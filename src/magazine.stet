@@ -5,6 +5,7 @@ import ./covers
 import ./flow
 import ./page { Page }
 import ./paper { Grid }
+import ./sharing
 import ./typeset
 import ./wrap
 import ./zine { Piece, Zine }
@@ -111,11 +112,7 @@ pub fn lay_out(zine: Zine) -> Magazine {
   grid = paper.grid(zine.printing.sheet, zine.printing.points)
   listed = zine.pieces.filter(piece => piece.role != :filler)
   fillers = zine.pieces.filter(piece => piece.role == :filler)
-  runs = listed.map(piece => Run {
-    pages: typeset.piece_pages(piece, grid),
-    is_spread: piece.role == :spread,
-  })
-
+  runs = sharing.runs(listed, zine.shares_pages, grid)
   filler_pages = fillers.map(piece => typeset.piece_pages(piece, grid)[0])
   prove every at, page in filler_pages {
     is_a_filler(page, zine) and page.lines.size <= grid.rows

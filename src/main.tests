@@ -673,3 +673,21 @@ test "a picture that's too tall is refused, with the greatest height that fits" 
     expect frames_listed() == ["page 3 122 mm 164 mm One"]
   })
 }
+
+test "the reading copy shows a shared page as it's printed" with scenarios {
+  with_issue(() => {
+    picture = "[picture]\ntitle: Urn\nheight: 20\n"
+    source = "share-pages: yes\n{list.replace("24", "12")}\n{picture}caption: Tea\n{picture}"
+    expect run_list(source.replace("A5", "A4")).exit_code == 0
+    frame = """
+      +-----------------------------------------------+
+      |                                               |
+      |                    picture                    |
+      +-----------------------------------------------+
+      """
+    copy_of_page = written("reading-copy.txt").split_text("\n\n=").get(2)?.cut('\n').1
+    expect copy_of_page
+      == "\nRain\nTempest\n\nIt rains\n  on Canal St\n\nagain\n\n\nUrn\n\n{frame}\n\nTea\n\n\nUrn\n\n{frame}"
+    expect frames_listed() == ["page 3 124 mm 21 mm Urn", "page 3 124 mm 21 mm Urn"]
+  })
+}

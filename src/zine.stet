@@ -8,12 +8,20 @@ import ./warnings { Findings, Warning }
 // The warnings are kept out of the Zine, so that they can't change what's printed.
 pub data Issue { zine: Zine, warnings: List<Warning> }
 
-pub data Zine { cover: Cover, printing: Printing, pieces: List<Piece> }
+pub data Zine { cover: Cover, printing: Printing, pieces: List<Piece>, shares_pages: Bool = false }
 pub data Cover { title: Text, subtitle: Text?, back: Text? }
 pub data Printing { sheet: Sheet, flip: Flip, points: Points }
 
 // `line` is where the piece's heading is in the list. Only a filler may have no title.
-pub data Piece { line: Int, role: Role, title: Text?, bylines: List<Byline>, body: Body }
+pub data Piece {
+  line: Int,
+  role: Role,
+  title: Text?,
+  bylines: List<Byline>,
+  body: Body,
+  starts_page: Bool = false,
+}
+
 pub type Role = ordinary | spread | filler
 pub type Body = story(Text) | poem(Text) | picture(caption: Text?, height: Millimetres?)
 pub type Millimetres = Size where it >= 1
@@ -54,9 +62,10 @@ pub fn parse(source: Str, read_text: fn(Field) -> Text fails Problem) -> Issue {
 
   parsed = sections.parse(source)
   settings = parsed[0]
-  settings.allow_only(["title", "subtitle", "back", "sheet", "flip", "type-size"])
+  settings.allow_only(["title", "subtitle", "back", "sheet", "flip", "type-size", "share-pages"])
   cover = parse_cover(settings)
   printing = parse_printing(settings)
+  shares_pages = is_yes(settings, "share-pages")
 
   var roster = Roster.new()
   for section in parsed[1..] {
@@ -87,7 +96,7 @@ pub fn parse(source: Str, read_text: fn(Field) -> Text fails Problem) -> Issue {
   }
 
   warnings = check_privacy(cover, pieces, parsed, described, roster)
-  Issue { zine: Zine { cover, printing, pieces }, warnings }
+  Issue { zine: Zine { cover, printing, pieces, shares_pages }, warnings }
 }
 
 // This includes fillers and bylines that may not be used, since a small edit could bring one in.
@@ -167,6 +176,16 @@ fn parse_printing(settings: Section) -> Printing {
 
 fn parse_points(text: Str) -> Points? { Points.of(try text.to_int()) }
 
+// A key that's left out means no.
+fn is_yes(section: Section, key: Str) -> Bool {
+  field = section.optional(key) else return false
+  match field.value.lower_ascii() {
+    "yes" => true
+    "no" => false
+    else => fail field.problem("'{key}' is 'yes' or 'no'")
+  }
+}
+
 fn parse_heading(words: [Text]) -> (Role, Kind)? {
   match words {
     [kind] => (Role.ordinary, try Kind.from_name(kind))
@@ -201,9 +220,9 @@ fn parse_piece(
       + "[filler picture]"
   )
   if kind == :picture {
-    section.allow_only(["title", "by", "caption", "height"])
+    section.allow_only(["title", "by", "caption", "height", "new-page"])
   } else {
-    section.allow_only(["title", "by", "file"])
+    section.allow_only(["title", "by", "file", "new-page"])
   }
 
   title = if role == :filler { section.optional("title") } else { section.required("title") }
@@ -215,7 +234,7 @@ fn parse_piece(
   }
 
   line = section.line else panic("a section with a heading has a line")
-  Piece { line, role, title: title?.value, bylines, body }
+  Piece { line, role, title: title?.value, bylines, body, starts_page: is_yes(section, "new-page") }
 }
 
 // A number that's too large to hold is too tall for any page, and is refused as that later.

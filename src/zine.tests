@@ -149,3 +149,22 @@ test "only a picture has a height" {
     ..,
   }
 }
+
+test "share-pages and new-page are yes or no, and no by default" {
+  (value, is_set) = each(("yes", true), ("Yes", true), ("no", false))
+  piece = each("[poem]\nfile: a", "[spread picture]", "[filler story]\nfile: a")
+  zine = parsed(
+    "share-pages: {value}\n{settings}{piece}\ntitle: T\nnew-page: {value}\n[picture]\ntitle: U"
+  )
+  expect zine.shares_pages == is_set
+  expect zine.pieces.map(each => each.starts_page) == [is_set, false]
+  expect not parsed("{settings}[picture]\ntitle: U").shares_pages
+}
+
+test "any other value for them, or either in the other's place, is refused at its line" {
+  value = each("maybe", "y", "true", "yes please")
+  expect parsed("{settings}share-pages: {value}") fails Problem { line: 4, .. }
+  expect parsed("{settings}[picture]\ntitle: T\nnew-page: {value}") fails Problem { line: 6, .. }
+  expect parsed("{settings}new-page: yes") fails Problem { line: 4, .. }
+  expect parsed("{settings}[picture]\ntitle: T\nshare-pages: yes") fails Problem { line: 6, .. }
+}
