@@ -5,7 +5,7 @@ import ./covers
 import ./flow
 import ./page { Page }
 import ./paper { Grid }
-import ./sharing
+import ./sharing { SharedPage }
 import ./typeset
 import ./wrap
 import ./zine { Piece, Zine }
@@ -16,6 +16,7 @@ pub data Magazine {
   pages: List<Page>,
   blank_pages: Int,
   unused_fillers: List<Piece>,
+  shared_pages: List<SharedPage>,
   contents_size: ProofOnly<Int>,   // in pages
   places: ProofOnly<List<Place>>,  // one for each listed piece, in the editor's order
 }
@@ -140,6 +141,7 @@ pub fn lay_out(zine: Zine) -> Magazine {
     pages: book.pages,
     blank_pages: book.blank_pages,
     unused_fillers: copy fillers[book.fillers_used..],
+    shared_pages: sharing.shared_pages(listed, runs, book.first_pages),
     contents_size: proof_only(front.size - 1),
     places: proof_only(places),
   }

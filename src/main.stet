@@ -52,6 +52,11 @@ fn summary(laid_out: Magazine) -> Text {
     text.add("\nno room for the filler at line {filler.line}")
   }
 
+  for page in laid_out.shared_pages {
+    lines = page.lines.map(line => "{line}").join(", ")
+    text.add("\npage {page.number} is shared by the pieces at lines {lines}")
+  }
+
   text
 }
 

@@ -691,3 +691,125 @@ test "the reading copy shows a shared page as it's printed" with scenarios {
     expect frames_listed() == ["page 3 124 mm 21 mm Urn", "page 3 124 mm 21 mm Urn"]
   })
 }
+
+const a4_shared = "{a4}share-pages: yes\n"
+
+// Writes a poem whose stanzas have these numbers of lines, and returns its four lines of the list.
+fn poem_of(title: Str, stanzas: [Int]) -> Text {
+  verses = List.filled_by(stanzas.size, at => {
+    List.filled_by(stanzas[at], line => "verse {at + 1}, line {line + 1}\n").join("")
+  })
+
+  write_file("issue/{title}.txt", verses.join("\n"))
+  "\n[poem]\ntitle: {title}\nfile: {title}.txt\n"
+}
+
+fn picture_of(title: Str, height: Int) -> Text { "\n[picture]\ntitle: {title}\nheight: {height}\n" }
+
+fn printed(lines: [Str]) -> CommandResult {
+  CommandResult { exit_code: 0, stdout: "{lines.join("\n")}\n" }
+}
+
+const two_blank = "2 pages are blank; a filler could go there"
+
+test "three short poems share a page" with scenarios {
+  with_issue(() => {
+    expect run_list(a4_shared + poem_of("One", [3]) + poem_of("Two", [3]) + poem_of("Three", [3]))
+      == printed(["4 pages on 1 sheet", "page 3 is shared by the pieces at lines 7, 11, 15"])
+  })
+}
+
+test "a poem that fits on one page shares only if all of it fits" with scenarios {
+  with_issue(() => {
+    fitting = poem_of("One", [18]) + poem_of("Two", [4, 4, 4])
+    a_row_over = poem_of("Three", [18]) + poem_of("Four", [4, 4, 5])
+    expect run_list(a4_shared + fitting + a_row_over) == printed([
+      "8 pages on 2 sheets",
+      two_blank,
+      "page 3 is shared by the pieces at lines 7, 11",
+    ])
+  })
+}
+
+test "a longer poem shares if its first stanza fits, or two rows of a tall one" with scenarios {
+  with_issue(() => {
+    poems = poem_of("One", [18])
+      + poem_of("Two", [14, 30])
+      + poem_of("Three", [40])
+      + poem_of("Four", [1])
+    expect run_list(a4_shared + poems) == printed([
+      "8 pages on 2 sheets",
+      "1 page is blank; a filler could go there",
+      "page 3 is shared by the pieces at lines 7, 11",
+      "page 4 is shared by the pieces at lines 11, 15",
+    ])
+  })
+}
+
+test "a story runs on from a shared page, and warnings come last" with scenarios {
+  with_issue(() => {
+    sentence = "the tram went past the canal and the rain came on again "
+    write_file("issue/p1.txt", sentence.repeat(6))
+    write_file("issue/p3.txt", "{sentence.repeat(2)}\n\nLove, Joanna\n")
+    source = "{a4_shared}\n[contributor jo]\nbyline: j.\nname: Joanna Whitlock\n"
+      + "{poem_of("One", [29])}\n[story]\ntitle: Two\nby: jo\nfile: p1.txt\n"
+      + "{poem_of("Three", [24])}\n[story]\ntitle: Four\nby: jo\nfile: p3.txt\n"
+    expect run_list(source) == printed([
+      "8 pages on 2 sheets",
+      two_blank,
+      "page 3 is shared by the pieces at lines 11, 15",
+      "page 4 is shared by the pieces at lines 15, 20",
+      "check p3.txt for part of the name on line 9: line 3",
+    ])
+  })
+}
+
+test "small pictures share a page, to the last row" with scenarios {
+  with_issue(() => {
+    fitting = picture_of("One", 60) + picture_of("Two", 82)
+    a_row_over = picture_of("Three", 60) + picture_of("Four", 83)
+    expect run_list("{a4_shared}{fitting}{a_row_over}{picture_of("Five", 1)}caption: A stamp.\n")
+      == printed([
+        "8 pages on 2 sheets",
+        two_blank,
+        "page 3 is shared by the pieces at lines 7, 11",
+        "page 5 is shared by the pieces at lines 19, 23",
+      ])
+    expect frames_listed() == [
+      "page 3 122 mm 63 mm One",
+      "page 3 122 mm 82 mm Two",
+      "page 4 122 mm 63 mm Three",
+      "page 5 122 mm 86 mm Four",
+      "page 5 122 mm 13 mm Five",
+    ]
+  })
+}
+
+test "spreads, whole-page pictures and fillers keep their pages" with scenarios {
+  with_issue(() => {
+    fillers =
+      ["Doodle", "Maze", "Badge"].map(title => picture_of(title, 20).replace("[", "[filler "))
+    source = "{a4_shared}{poem_of("One", [3])}{picture_of("Two", 40).replace("[", "[spread ")}"
+      + "{poem_of("Three", [3])}\n[picture]\ntitle: Four\n{poem_of("Five", [3])}"
+      + "{poem_of("Six", [3])}new-page: yes\n{picture_of("Seven", 40)}{fillers.join("")}"
+    expect run_list(source) == printed([
+      "12 pages on 3 sheets",
+      "no room for the filler at line 43",
+      "page 9 is shared by the pieces at lines 26, 31",
+    ])
+    expect frames_listed() == [
+      "across pages 4 and 5 (cut in half) 271 mm 41 mm Two",
+      "page 7 122 mm 164 mm Four",
+      "page 9 122 mm 41 mm Seven",
+      "page 10 122 mm 22 mm Doodle",
+      "page 11 122 mm 22 mm Maze",
+    ]
+  })
+}
+
+test "share-pages is yes or no" with scenarios {
+  with_issue(() => {
+    expect run_list("{a4}share-pages: maybe\n{poem_of("One", [3])}")
+      == refused("zine.txt:5: 'share-pages' is 'yes' or 'no'")
+  })
+}

@@ -6,6 +6,9 @@ import ./zine { Piece }
 
 const gap_rows = 2
 
+// `lines` are where its pieces' headings are in the list.
+pub data SharedPage { number: Int, lines: List<Int> }
+
 // Sets each of the listed pieces, in order.
 pub fn runs(listed: [Piece], shares_pages: Bool, grid: Grid) -> List<Run> {
   var set = List<Run>()
@@ -35,4 +38,19 @@ fn may_share(piece: Piece) -> Bool {
 fn first_row(piece: Piece, used: Size, grid: Grid) -> Size {
   top = used + gap_rows
   if top + typeset.opening_rows(piece, grid) <= grid.rows { top } else { 0 }
+}
+
+// `starts` has the page on which each piece begins.
+pub fn shared_pages(listed: [Piece], set: [Run], starts: [Int]) -> List<SharedPage> {
+  var pages = List<SharedPage>()
+  for at, run in set {
+    if run.top == 0 { continue }
+    if pages.last()?.number != starts[at] {
+      pages.push(SharedPage { number: starts[at], lines: [listed[at - 1].line] })
+    }
+
+    pages[pages.size - 1].lines.push(listed[at].line)
+  }
+
+  pages
 }
