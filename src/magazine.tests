@@ -3,6 +3,7 @@ import ./contributors { Roster }
 import ./page { Line, Part, Style }
 import ./paper { Points, Sheet }
 import ./sections { Field }
+import ./sharing { SharedPage }
 import ./zine { Body, Cover, Printing, Role }
 
 type Count = Int where 1 <= it <= 12
@@ -41,11 +42,12 @@ fn pieces(drafts: [Draft]) -> List<Piece> {
   List.filled_by(drafts.size, id => piece(id, drafts[id]))
 }
 
-fn laid_out(listed: [Piece], sheet: Sheet, points: Points) -> Magazine {
+fn laid_out(listed: [Piece], sheet: Sheet, points: Points, shares_pages: Bool = false) -> Magazine {
   lay_out(Zine {
     cover: Cover { title: "Crumbs", subtitle: none, back: "Bye" },
     printing: Printing { sheet, flip: :short_edge, points },
     pieces: copy listed,
+    shares_pages,
   })
 }
 
@@ -248,4 +250,177 @@ test "equal spreads and refrains are each placed well, as the contents list rewr
   poem = Offer { title: :one_word, credit: :sam, work: :refrains([4, 4, 4, 9, 4]) }
   count = each(1..40)
   check_offers(List.filled_by(count, at => if at % 2 == 0 { spread } else { poem }), :a5, 24)
+}
+
+// What follows is a slow model of sharing, which fills pages a row at a time. It shares only the
+// wrapping of a line with the program.
+type Few = Int where 1 <= it <= 3
+type Groups = List<Count> where 1 <= it.size <= 3
+type Tall = Int where 1 <= it <= 32
+type Form = story(Groups) | poem(Groups) | haiku(Few) | small(Tall, caption: Bool) | full | spread
+data Item { form: Form, title_words: Few, starts_page: Bool, is_wide: Bool }
+type Items = List<Item> where 1 <= it.size <= 14
+
+// Every title, line and caption has the item's id in it.
+fn Item.piece(self, id: Int) -> Piece {
+  tail = if @is_wide { " and so on and on" } else { "" }
+  body: Body = match @form {
+    :story(sizes) => :story(numbered(id, sizes, tail))
+    :poem(sizes) => :poem(numbered(id, sizes, tail))
+    :haiku(size) => :poem(numbered(id, [size], ""))
+    :small(height, caption) => :picture(if caption { "c{id}{tail}" } else { none }, height)
+    :full | :spread => :picture(none, none)
+  }
+
+  Piece {
+    line: id,
+    role: if @form == :spread { :spread } else { :ordinary },
+    title: "T{id}{" canal".repeat(@title_words - 1)}",
+    bylines: [],
+    body,
+    starts_page: @starts_page and id % 2 == 1,
+  }
+}
+
+fn numbered(id: Int, sizes: [Count], tail: Str) -> Text {
+  List.filled_by(sizes.size, at => stanza(id, at, sizes[at]).join("{tail}\n")).join("\n\n")
+}
+
+// A row of a frame is "#" and its picture's title. `owners` has the pieces that are on the page.
+data Leaf { rows: List<Text> = [], owners: List<Int> = [] }
+
+fn write_row(edit leaves: List<Leaf>, row: Str, id: Int, grid: Grid) {
+  if leaves[leaves.size - 1].rows.size == grid.rows { leaves.push(Leaf {}) }
+  edit leaf = leaves[leaves.size - 1]
+  leaf.rows.push(row)
+  leaf.owners.push_unique(id)
+}
+
+// Returns the piece's heading, and then its stanzas, its paragraphs, or its frame and caption.
+fn model_groups(listed: Piece, grid: Grid) -> List<List<Text>> {
+  title = listed.title else panic("it has a title")
+  head = wrap.prose(title, grid.columns)
+  [head] + match listed.body {
+    :story(body) => body.split_text("\n\n").map(group => wrap.prose(group, grid.columns))
+    :poem(body) => body.split_text("\n\n").map(group => {
+      group.lines().flat_map(line => wrap.verse(line, grid.columns))
+    })
+    :picture(caption, height) => {
+      var rows = grid.rows - head.size - 1
+      if height is some(wanted) {
+        rows = 3
+        while rows * grid.row_height < 100 * wanted { rows += 1 }
+      }
+
+      var groups: List<List<Text>> = [List.filled(rows, "#{title}")]
+      if caption is some(words) { groups.push(wrap.prose(words, grid.columns)) }
+      groups
+    }
+  }
+}
+
+// Returns the pages after the `front` ones, or none if a picture doesn't fit.
+fn model(items: [Item], front: Int, grid: Grid) -> List<Leaf>? {
+  var leaves = List<Leaf>()
+  for id, item in items {
+    listed = item.piece(id)
+    groups = model_groups(listed, grid)
+    whole = groups.sum(group => group.size) + groups.size - 1
+    is_picture = listed.body is :picture(_, _)
+    is_story = item.form is :story(_)
+    if is_picture and whole > grid.rows { return none }
+
+    least = groups.map(group => if is_story or group.size > grid.rows {
+      min(group.size, 2)
+    } else {
+      group.size
+    })
+
+    opening = if not is_story and whole <= grid.rows {
+      whole
+    } else {
+      groups[0].size + 1 + least[1]
+    }
+
+    follows = id > 0
+      and not listed.starts_page
+      and items[id - 1..id + 1].all(each => each.form is not :full | :spread)
+      and leaves[leaves.size - 1].rows.size + 2 + opening <= grid.rows
+    if follows {
+      for _ in 0..2 { write_row(edit leaves, "", id, grid) }
+    } else {
+      if item.form == :spread and (front + leaves.size) % 2 == 0 { leaves.push(Leaf {}) }
+      leaves.push(Leaf {})
+    }
+
+    for at, group in groups {
+      if at > 0 {
+        if leaves[leaves.size - 1].rows.size + 1 + least[at] <= grid.rows {
+          write_row(edit leaves, "", id, grid)
+        } else {
+          leaves.push(Leaf {})
+        }
+      }
+
+      for row in group { write_row(edit leaves, row, id, grid) }
+    }
+
+    if item.form == :spread {
+      leaves.push(Leaf { rows: List.filled(groups[0].size + 1, "") + groups[1] })
+    }
+  }
+
+  while (front + leaves.size + 1) % 4 != 0 { leaves.push(Leaf {}) }
+  leaves
+}
+
+// A frame may cover neither text nor another frame.
+fn Page.framed_rows(self) -> List<Text> {
+  var rows = @lines.map(line => line.text)
+  for frame in @frames {
+    rows.grow_to(max(rows.size, frame.first_row + frame.rows), "")
+    for row in frame.first_row..frame.first_row + frame.rows {
+      expect rows[row] == ""
+      rows[row] = "#{frame.title else ""}"
+    }
+  }
+
+  rows
+}
+
+fn check_sharing(items: [Item], sheet: Sheet, points: Points) {
+  grid = paper.grid(sheet, points)
+  listed = List.filled_by(items.size, id => items[id].piece(id))
+  magazine = laid_out(listed, sheet, points, shares_pages: true) catch _ {
+    expect model(items, 2, grid) is none
+    return
+  }
+
+  // Only the contents list has dots that lead to a number.
+  front = 1
+    + (magazine.pages.find_last_where(
+      page => page.lines.any(line => line.text.contains(". ")and line.text.contains(" ."))
+    ) else 0)
+  leaves = model(items, front, grid) else panic("a picture doesn't fit")
+  expect magazine.pages[front..magazine.pages.size - 1].map(page => page.framed_rows())
+    == leaves.map(leaf => leaf.rows)
+
+  numbered_leaves = List.filled_by(leaves.size, at => SharedPage {
+    number: front + at + 1,
+    lines: leaves[at].owners,
+  })
+
+  expect magazine.shared_pages == numbered_leaves.filter(page => page.lines.size > 1)
+
+  entries = clusters(magazine.pages[1..front])[1..]
+  expect entries.map(entry => entry.last()?.text.words().last()?.to_int())
+    == listed.map(each => numbered_leaves.first_where(page => page.lines.has(each.line))?.number)
+}
+
+test "shared pages match the model, on any paper" (items: Items, sheet: Sheet, points: Points) {
+  check_sharing(items, sheet, points)
+}
+
+test "shared pages match the model, on small pages" (items: Items) {
+  check_sharing(items, :a5, each(12, 16, 20, 24))
 }
