@@ -5,6 +5,7 @@ back: Made by members, on the office copier. Pass it on.
 sheet: A4
 flip: short edge
 type-size: 11
+share-pages: yes
 
 [contributor sam]
 byline: Sam Tempest
@@ -24,6 +25,12 @@ title: Things the Rain Knows
 by: jo
 file: rain.txt
 
+[picture]
+title: The Borrowed Hat
+by: sam
+caption: Still not given back.
+height: 40
+
 [spread picture]
 title: Pride, from the Car Park Roof
 by: kit, jo
@@ -33,6 +40,11 @@ caption: We could hear our own float before we saw it.
 title: The Last Tram to Bury
 by: sam
 file: last-tram.txt
+
+[poem]
+title: Quiz Night
+by: jo
+file: quiz-night.txt
 
 [picture]
 title: Deirdre the Tea Urn

@@ -1,0 +1,3 @@
+Last place, once again.
+We knew every answer but
+the ones that they asked.
