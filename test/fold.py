@@ -147,22 +147,31 @@ class Page:
             assert len(self.rows) < expected[-1][0], (self.number, "runs into its number")
         assert seen == expected, (self.number, seen, expected)
 
-    def check_frame(self):
-        """Returns the sides on which the page's frame is closed, or None if it has no frame."""
-        framed = [at for at, row in enumerate(self.rows) if is_frame_row(row)]
-        if not framed:
-            assert not self.edges, (self.number, "has a stray frame")
-            return None
+    def frames(self):
+        """Yields each frame's top, its bottom and the sides on which it's closed."""
+        rules = [at for at, row in enumerate(self.rows) if is_frame_row(row) and "-" in row]
+        for first, last in zip(rules[::2], rules[1::2], strict=True):
+            assert all(map(is_frame_row, self.rows[first:last])), (self.number, "has text in a frame")
+            closed = (self.rows[first].startswith("+"), self.rows[first].endswith("+"))
+            yield self.top + first * ROW, self.top + (last + 1) * ROW, closed
 
-        rule = self.rows[framed[0]]
-        closed = (rule.startswith("+"), rule.endswith("+"))
-        top, bottom = self.top + framed[0] * ROW, self.top + (framed[-1] + 1) * ROW
-        left = self.left if closed[0] else 0
-        right = self.left + self.columns * COLUMN if closed[1] else 0
-        expected = {frozenset([(left, y), (right, y)]) for y in (top, bottom)}
-        expected |= {frozenset([(x, top), (x, bottom)]) for x in (left, right) if x != 0}
+    def check_frames(self):
+        """Returns the sides on which each of the page's frames is closed."""
+        expected = set()
+        for top, bottom, closed in self.frames():
+            left = self.left if closed[0] else 0
+            right = self.left + self.columns * COLUMN if closed[1] else 0
+            expected |= {frozenset([(left, y), (right, y)]) for y in (top, bottom)}
+            expected |= {frozenset([(x, top), (x, bottom)]) for x in (left, right) if x != 0}
         assert self.edges == expected, (self.number, self.edges, expected)
-        return closed
+        return [closed for _, _, closed in self.frames()]
+
+    def frame_sizes(self, next_page):
+        """Yields the page, width and height of each frame that begins here, in millimetres."""
+        for top, bottom, closed in self.frames():
+            if closed[0]:
+                right = (self if closed[1] else next_page).left + self.columns * COLUMN
+                yield self.number, (right - self.left) // 100, (bottom - top) // 100
 
     def heights_at_fold(self):
         return sorted(y for edge in self.edges for x, y in edge if x == 0)
@@ -177,10 +186,11 @@ def read_booklet(out, paper, flip):
             for number, (inks, rows) in enumerate(zip(folded, copies), 1)]
 
 
-def write_issue(issue, sheet, flip, poems):
+def write_issue(issue, sheet, flip, poems, sharing):
     """Returns the indented lines that have to be printed, and the frames in order."""
     issue.mkdir(exist_ok=True)
     listed = f"title: Crumbs\nback: Bye\nsheet: {sheet}\nflip: {flip}\ntype-size: 14\n"
+    listed += f"share-pages: {sharing}\n"
     verses, frames = [], []
     for poem in range(poems):
         lines = (f"poem {poem} line {line} " * (line % 5) for line in range(2 + 7 * poem))
@@ -188,8 +198,13 @@ def write_issue(issue, sheet, flip, poems):
         (issue / f"{poem}.txt").write_text("\n".join([*lines, *indented, "\tverse tab"]))
         verses += [*indented, "    verse tab"]
         listed += f"[poem]\ntitle: Poem {poem}\nfile: {poem}.txt\n"
+        if poem % 2 == 0:
+            listed += "[picture]\ntitle: Stamp\nheight: 1\n"
+            listed += f"[picture]\ntitle: Badge\ncaption: Worn\nheight: {15 + 4 * poem}\n"
+            frames += [(True, True)] * 2
         if poem % 3 == 2:
             listed += f"[spread picture]\ntitle: Spread {poem}\ncaption: <Pride> & joy\n"
+            listed += "height: 50\n" * (poem == 5)
             frames += [(True, False), (False, True)]
         if poem % 4 == 3:
             (issue / "short.txt").write_text("Opposite a space")
@@ -199,10 +214,10 @@ def write_issue(issue, sheet, flip, poems):
     return verses, frames
 
 
-def check(sheet, flip, poems):
-    issue, out = Path("issue"), Path(f"{sheet}-{flip}-{poems}")
+def check(sheet, flip, poems, sharing):
+    issue, out = Path("issue"), Path(f"{sheet}-{flip}-{poems}-{sharing}")
     print("checking", out)
-    verses, frames = write_issue(issue, sheet, flip, poems)
+    verses, frames = write_issue(issue, sheet, flip, poems, sharing)
     subprocess.run([os.environ["PROGRAM"], issue, out], check=True, stdout=subprocess.DEVNULL)
 
     pages = read_booklet(out, PAPER[sheet], flip)
@@ -216,7 +231,15 @@ def check(sheet, flip, poems):
 
     # The reading copy could have lost an indent or a frame too, so these come from the issue.
     assert [page.typed(ink) for page in inside for ink in page.texts if "verse" in ink.text] == verses
-    assert [closed for page in inside if (closed := page.check_frame())] == frames
+    assert [closed for page in inside for closed in page.check_frames()] == frames
+    if sharing == "yes" and sheet == "A3":
+        assert any(len(page.check_frames()) > 1 for page in inside), "no frames share a page"
+
+    # The instructions give the size of each frame as it's drawn.
+    told = re.findall(r"^(?:across )?pages? (\d+) .*?(\d+) mm +(\d+) mm",
+                      (out / "folding.txt").read_text(), flags=re.M)
+    drawn = [size for page, after in zip(inside, pages[2:]) for size in page.frame_sizes(after)]
+    assert [tuple(map(int, size)) for size in told] == drawn, (told, drawn)
 
     # The halves of a frame meet at the fold.
     for left, right in zip(inside[::2], inside[1::2]):
@@ -226,4 +249,5 @@ def check(sheet, flip, poems):
 for sheet in PAPER:
     for flip in ("short edge", "long edge"):
         for poems in (1, 3, 4, 9):
-            check(sheet, flip, poems)
+            for sharing in ("no", "yes"):
+                check(sheet, flip, poems, sharing)

@@ -5,6 +5,7 @@ import subprocess
 from pathlib import Path
 
 POEMS = 2000
+PICTURES = 2000
 issue = Path("issue")
 issue.mkdir()
 (issue / "poem.txt").write_text("a line of verse\n" * 20 + "\n" + "another\n" * 30)
@@ -19,17 +20,24 @@ for n in range(POEMS):
 for kind, name in [("story", "paragraph"), ("story", "word"), ("poem", "tabs")]:
     listed += f"[{kind}]\ntitle: Long\nfile: {name}.txt\n"
 listed += "[contributor last]\nbyline: L\nname: Another Brown\ncontact: 07700 900123\n"
-(issue / "zine.txt").write_text(listed)
+name_line = len(listed.splitlines())  # This counts the share-pages line, which goes first.
+listed += "[picture]\ntitle: Stamp\nheight: 1\n" * PICTURES
 
-printed = subprocess.check_output([os.environ["PROGRAM"], issue, "out"], text=True, timeout=120)
-part = f"for part of the name on line {len(listed.splitlines()) - 1}"
-assert [line for line in printed.splitlines() if line.startswith("check")] == [
-    f"check poem.txt {part}: lines {', '.join(map(str, range(22, 52)))}",
-    f"check paragraph.txt {part}: line 1",
-], printed
+for sharing in ("no", "yes"):
+    (issue / "zine.txt").write_text(f"share-pages: {sharing}\n{listed}")
+    printed = subprocess.check_output([os.environ["PROGRAM"], issue, "out"], text=True, timeout=120)
+    part = f"for part of the name on line {name_line}"
+    assert [line for line in printed.splitlines() if line.startswith("check")] == [
+        f"check poem.txt {part}: lines {', '.join(map(str, range(22, 52)))}",
+        f"check paragraph.txt {part}: line 1",
+    ], printed
+    assert ("is shared by" in printed) == (sharing == "yes")
 
-copy = Path("out/reading-copy.txt").read_text()
-sheets = "".join(path.read_text() for path in Path("out").glob("*.svg"))
-for text in (copy, sheets):
-    counts = [text.count(part) for part in ("a line of verse", "vixen", "Q", "Z", "Real Name")]
-    assert counts == [20 * POEMS, 250_000, 1_000_000, 200_000, 0], counts
+    copy = Path("out/reading-copy.txt").read_text()
+    sheets = "".join(path.read_text() for path in Path("out").glob("*.svg"))
+    for text in (copy, sheets.replace(' Z"', '"')):  # A frame's path ends with a Z.
+        counts = [text.count(part) for part in ("a line of verse", "vixen", "Q", "Z", "Real Name")]
+        assert counts == [20 * POEMS, 250_000, 1_000_000, 200_000, 0], counts
+
+    told = Path("out/folding.txt").read_text()
+    assert copy.count("picture") == sheets.count("<path") == told.count("Stamp") == PICTURES
