@@ -9,7 +9,7 @@ import ./wrap { letters }
 pub data Entry { title: Text, credit: Text, page: Int }
 
 pub fn pages(entries: [Entry], grid: Grid) -> List<Page> {
-  claim every page in result { page.lines.size <= grid.rows }
+  claim every page in result { page.lines.size <= grid.rows and page.frames == [] }
 
   // After its heading, the list has each title, page number and byline in turn, and nothing else.
   claim undotted(all_lines(result))

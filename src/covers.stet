@@ -13,6 +13,8 @@ pub fn front(cover: Cover, grid: Grid) -> Page {
     line_letters(result.lines) == letters(cover.title) + letters(cover.subtitle else "")
   }
 
+  claim if succeeds { result.lines.size <= grid.rows and result.frames == [] }
+
   var subtitle = prose_lines(cover.subtitle else "", :plain, grid.columns)
   if not subtitle.is_empty() { subtitle.insert(0, Line {}) }
 
@@ -36,7 +38,7 @@ pub fn back(cover: Cover, grid: Grid) -> Page {
 
 fn centred(lines: [Line], grid: Grid, if_too_long: Str) -> Page {
   claim if succeeds { line_letters(result.lines) == line_letters(lines) }
-  claim if succeeds { result.lines.size <= grid.rows }
+  claim if succeeds { result.lines.size <= grid.rows and result.frames == [] }
 
   if lines.size > grid.rows { fail Problem { line: none, message: if_too_long } }
   above = List.filled((grid.rows - lines.size) / 3, Line {})

@@ -8,7 +8,7 @@ pub data Block { lines: List<Line>, is_kept_together: Bool }
 
 pub fn flow(blocks: [Block], rows: Rows) -> List<Page> {
   claim result.size >= 1
-  claim every page in result { page.lines.size <= rows }
+  claim every page in result { page.lines.size <= rows and page.frames == [] }
 
   // Apart from empty rows, the pages hold just the blocks' lines, in order.
   claim inked(all_lines(result)) == inked(block_lines(blocks))
@@ -20,17 +20,20 @@ pub fn flow(blocks: [Block], rows: Rows) -> List<Page> {
     }
   }
 
-  // The first block begins on the first page.
-  claim if blocks.first() is some(first) and first.lines.size >= 1 {
-    result[0].lines.first() == first.lines[0]
-  }
+  // The first page begins with as much of the first block as fits.
+  claim if blocks.first() is some(first) { begins_with(result[0], first.lines, rows) }
+
+  // What fits on one page takes only one.
+  claim if rows_with_gaps(blocks) - 1 <= rows { result.size == 1 }
 
   var pages: List<Page> = [Page {}]
   for done, block in blocks {
     invariant inked(all_lines(pages)) == inked(block_lines(blocks[..done]))
     invariant if done == 0 { pages == [Page {}] }
-    invariant if done > 0 and blocks[0].lines.size >= 1 {
-      pages[0].lines.first() == blocks[0].lines[0]
+    invariant every page in pages { page.frames == [] }
+    invariant if done > 0 { begins_with(pages[0], blocks[0].lines, rows) }
+    invariant if done > 0 and rows_with_gaps(blocks[..done]) - 1 <= rows {
+      pages.size == 1 and pages[0].lines.size < rows_with_gaps(blocks[..done])
     }
 
     // Pages only grow, so a stanza that's whole on one stays whole.
@@ -57,9 +60,15 @@ fn add_block(edit pages: List<Page>, block: Block, rows: Rows) {
     is_whole_after(inked(all_lines(old pages)), block.lines, pages)
   }
 
-  claim if old pages == [Page {}] and block.lines.size >= 1 {
-    pages[0].lines.first() == block.lines[0]
+  claim if every page in old pages { page.frames == [] } {
+    every page in pages { page.frames == [] }
   }
+
+  claim if old pages == [Page {}] { begins_with(pages[0], block.lines, rows) }
+
+  spec above = (old pages)[0].lines.size
+  spec end = block.lines.size + if above > 0 { above + 1 } else { 0 }
+  claim if (old pages).size == 1 and end <= rows { pages.size == 1 and pages[0].lines.size == end }
 
   used = pages[pages.size - 1].lines.size
   if used > 0 {
@@ -92,7 +101,13 @@ fn add_block(edit pages: List<Page>, block: Block, rows: Rows) {
     invariant every page in pages { page.lines.size <= rows }
     invariant only_grew(old pages, pages)
     invariant if old pages == [Page {}] {
-      if done == 0 { pages == [Page {}] } else { pages[0].lines.first() == block.lines[0] }
+      pages[0].lines.size == min(done, rows)
+        and (pages.size == 1) == (done <= rows)
+        and every row in 0..min(done, rows) { pages[0].lines[row] == block.lines[row] }
+    }
+
+    invariant if every page in old pages { page.frames == [] } {
+      every page in pages { page.frames == [] }
     }
 
     invariant inked(all_lines(pages)) == inked(all_lines(old pages)) + inked(block.lines[..done])
@@ -127,6 +142,14 @@ pub spec fn all_lines(pages: [Page]) -> [Line] { pages.flat_map(page => page.lin
 pub spec fn block_lines(blocks: [Block]) -> [Line] { blocks.flat_map(block => block.lines) }
 
 pub spec fn inked(lines: [Line]) -> [Line] { lines.filter(line => line.text != "") }
+
+// This counts an empty row with each block.
+pub spec fn rows_with_gaps(blocks: [Block]) -> Int { blocks.sum(block => 1 + block.lines.size) }
+
+pub spec fn begins_with(page: Page, lines: [Line], rows: Int) -> Bool {
+  count = min(lines.size, rows)
+  count <= page.lines.size and every row in 0..count { page.lines[row] == lines[row] }
+}
 
 // The lines are together on one page, and just the `earlier` lines are printed ahead of them. That
 // tells one time that a refrain is sung from another.

@@ -3,7 +3,7 @@ import ./binding { Run }
 import ./contents { Entry }
 import ./covers
 import ./flow
-import ./page { Page }
+import ./page { Page, is_tidy }
 import ./paper { Grid }
 import ./sharing { SharedPage }
 import ./typeset
@@ -17,12 +17,10 @@ pub data Magazine {
   blank_pages: Int,
   unused_fillers: List<Piece>,
   shared_pages: List<SharedPage>,
-  contents_size: ProofOnly<Int>,   // in pages
-  places: ProofOnly<List<Place>>,  // one for each listed piece, in the editor's order
+  contents_size: ProofOnly<Int>,  // in pages
+  runs: ProofOnly<List<Run>>,     // one for each listed piece, in the editor's order
+  starts: ProofOnly<List<Int>>,   // the page on which each of those begins
 }
-
-// A piece takes `size` pages, from page number `first`.
-pub data Place { first: Int, size: Int }
 
 pub fn lay_out(zine: Zine) -> Magazine {
   claim if succeeds { result.pages.size >= 4 and result.pages.size % 4 == 0 }
@@ -30,27 +28,63 @@ pub fn lay_out(zine: Zine) -> Magazine {
     result.grid == paper.grid(zine.printing.sheet, zine.printing.points)
   }
 
-  // Each listed piece has pages of its own between the covers, in the editor's order.
-  claim if succeeds { result.places.size == listed_pieces(zine).size }
+  // Each listed piece is between the covers, in the editor's order, and no two have the same row.
   claim if succeeds {
-    every at, place in result.places {
-      place.first >= 3
-        and place.size >= 1
-        and place.first + place.size <= result.pages.size
-        and every earlier in result.places[..at] { earlier.first + earlier.size <= place.first }
+    result.runs.size == listed_pieces(zine).size and result.starts.size == result.runs.size
+  }
+
+  claim if succeeds {
+    every at, run in result.runs {
+      result.starts[at] >= 3
+        and run.pages.size >= 1
+        and result.starts[at] + run.pages.size <= result.pages.size
+        and every earlier in 0..at { binding.ends_before(result.runs, result.starts, earlier, at) }
+    }
+  }
+
+  // It's printed just as it was set. Only the empty rows above its title give way to other pieces.
+  claim if succeeds {
+    binding.can_be_bound(result.runs) and every at, piece in listed_pieces(zine) {
+      result.runs[at].pages == typeset.piece_pages(piece, result.grid, result.runs[at].top)
+        and binding.is_printed(result.runs, result.starts, result.pages, at, result.runs.size)
+    }
+  }
+
+  // Its pages have its title, its bylines and its text, letter for letter, and nothing else.
+  claim if succeeds {
+    every at, piece in listed_pieces(zine) {
+      typeset.line_letters(flow.all_lines(result.runs[at].pages)) == typeset.piece_letters(piece)
+    }
+  }
+
+  // Its title is on the page where it's said to start.
+  claim if succeeds {
+    every at, piece in listed_pieces(zine) {
+      if typeset.heading(piece, result.grid).first() is some(title) {
+        result.pages[result.starts[at] - 1].lines.get(result.runs[at].top) == title
+      }
+    }
+  }
+
+  // A page is shared only as the list allows, and no picture or one-page poem is split.
+  claim if succeeds {
+    every at, piece in listed_pieces(zine) {
+      sharing.shares_fairly(listed_pieces(zine), result.runs, zine.shares_pages, at)
+        and if piece.role == :ordinary and piece.body is :picture(_, _) {
+          result.runs[at].pages.size == 1
+        }
     }
   }
 
   claim if succeeds {
     every at, piece in listed_pieces(zine) {
-      result.pages_of(at) == typeset.piece_pages(piece, result.grid)
-    }
-  }
-
-  // They have its title, its bylines and its text, letter for letter, and nothing else.
-  claim if succeeds {
-    every at, piece in listed_pieces(zine) {
-      typeset.line_letters(flow.all_lines(result.pages_of(at))) == typeset.piece_letters(piece)
+      if piece.role == :ordinary and piece.body is :poem(text) {
+        rows = typeset.unbroken_rows(
+          typeset.heading(piece, result.grid),
+          typeset.stanzas(text, result.grid),
+        )
+        if rows <= result.grid.rows { result.runs[at].pages.size == 1 }
+      }
     }
   }
 
@@ -58,7 +92,7 @@ pub fn lay_out(zine: Zine) -> Magazine {
   claim if succeeds {
     every at, piece in listed_pieces(zine) {
       if piece.role == :spread {
-        result.places[at].first % 2 == 0 and result.places[at].size == 2
+        result.starts[at] % 2 == 0 and result.runs[at].pages.size == 2
       }
     }
   }
@@ -71,7 +105,7 @@ pub fn lay_out(zine: Zine) -> Magazine {
           typeset.heading(piece, result.grid),
           typeset.stanzas(text, result.grid),
           result.grid.rows,
-          result.pages_of(at),
+          result.runs[at].pages,
         )
       }
     }
@@ -81,10 +115,10 @@ pub fn lay_out(zine: Zine) -> Magazine {
   // the page on which it really starts, and its own bylines.
   claim if succeeds {
     1 <= result.contents_size <= result.pages.size - 2
-      and (every place in result.places { 1 + result.contents_size < place.first })
+      and (every start in result.starts { 1 + result.contents_size < start })
       and is_contents_of(
         listed_pieces(zine),
-        result.places.map(place => place.first),
+        result.starts,
         result.pages[1..1 + result.contents_size],
       )
   }
@@ -99,15 +133,15 @@ pub fn lay_out(zine: Zine) -> Magazine {
 
   claim if succeeds {
     every index in 1 + result.contents_size..result.pages.size - 1 {
-      (any place in result.places { place.first <= index + 1 < place.first + place.size })
+      binding.is_in_a_run(index + 1, result.runs, result.starts, result.runs.size)
         or result.pages[index] == Page {}
         or is_a_filler(result.pages[index], zine)
     }
   }
 
-  // No page has more rows than fit.
+  // No page has more rows than fit, and no frame covers text or another frame.
   claim if succeeds {
-    every page in result.pages { page.lines.size <= result.grid.rows }
+    every page in result.pages { is_tidy(page, result.grid.rows) }
   }
 
   grid = paper.grid(zine.printing.sheet, zine.printing.points)
@@ -115,25 +149,16 @@ pub fn lay_out(zine: Zine) -> Magazine {
   fillers = zine.pieces.filter(piece => piece.role == :filler)
   runs = sharing.runs(listed, zine.shares_pages, grid)
   filler_pages = fillers.map(piece => typeset.piece_pages(piece, grid)[0])
-  prove every at, page in filler_pages {
-    is_a_filler(page, zine) and page.lines.size <= grid.rows
-  } by {
+  prove every at, page in filler_pages { is_a_filler(page, zine) and is_tidy(page, grid.rows) } by {
     prove typeset.piece_pages(fillers[at], grid) == [page]
     prove fillers[at].role == :filler and zine.pieces.has(fillers[at])
     prove typeset.line_letters(page.lines) == typeset.piece_letters(fillers[at])
   }
 
   front = [covers.front(zine.cover, grid)] + contents_pages(listed, runs, grid)
+  prove every page in front { page.lines.size <= grid.rows and page.frames == [] }
+  prove binding.are_tidy(front, runs, filler_pages, grid.rows)
   book = binding.bind(front, runs, filler_pages, covers.back(zine.cover, grid))
-  spec places = range_list(0, runs.size)
-    .map(at => Place { first: book.first_pages[at], size: runs[at].pages.size })
-  prove every at, place in places {
-    book.pages[place.first - 1..place.first - 1 + place.size] == runs[at].pages
-  } by {
-    prove binding.is_printed_at(runs[at], book.first_pages[at], book.pages)
-  }
-
-  prove places.map(place => place.first) == book.first_pages
   prove book.pages[1..front.size] == front[1..]
   prove front[1..] == contents_pages(listed, runs, grid)
   Magazine {
@@ -143,15 +168,17 @@ pub fn lay_out(zine: Zine) -> Magazine {
     unused_fillers: copy fillers[book.fillers_used..],
     shared_pages: sharing.shared_pages(listed, runs, book.first_pages),
     contents_size: proof_only(front.size - 1),
-    places: proof_only(places),
+    runs: proof_only(runs),
+    starts: proof_only(book.first_pages),
   }
 }
 
 // The page numbers depend on how long the list is, and its length depends on how wide they are. So
 // this sets pages aside for it until it fits them.
 fn contents_pages(listed: [Piece], runs: [Run], grid: Grid) -> List<Page> {
-  proved require listed.size == runs.size
-  claim result.size >= 1 and every page in result { page.lines.size <= grid.rows }
+  proved require listed.size == runs.size and binding.can_be_bound(runs)
+  claim result.size >= 1
+    and every page in result { page.lines.size <= grid.rows and page.frames == [] }
   claim is_contents_of(listed, binding.first_pages(runs, 1 + result.size), result)
 
   var reserved = 1
@@ -193,12 +220,6 @@ pub fn Magazine.shows_number(self, number: Int) -> Bool {
 }
 
 spec fn listed_pieces(zine: Zine) -> [Piece] { zine.pieces.filter(piece => piece.role != :filler) }
-
-spec fn Magazine.pages_of(self, at: Int) -> [Page] {
-  place = @places.get(at) else return []
-  end = place.first - 1 + place.size
-  if 0 <= place.first - 1 <= end <= @pages.size { @pages[place.first - 1..end] } else { [] }
-}
 
 // Spaces and dots aren't compared.
 spec fn is_contents_of(listed: [Piece], starts: [Int], pages: [Page]) -> Bool {

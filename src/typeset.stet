@@ -3,7 +3,7 @@ part proofs/typeset
 
 import unicode
 import ./flow { Block, all_lines, block_lines, inked }
-import ./page { Frame, Line, Page, Style }
+import ./page { Frame, Line, Page, Style, begins_at, has_frames_within, is_tidy }
 import ./paper { Grid, millimetre }
 import ./sections { Problem }
 import ./wrap { all_letters, letters }
@@ -22,7 +22,12 @@ pub fn piece_pages(piece: Piece, grid: Grid, top: Size = 0) -> List<Page> {
   }
 
   claim if succeeds {
-    every page in result { page.lines.size <= grid.rows }
+    every page in result { is_tidy(page, grid.rows) }
+  }
+
+  // That leaves room for another piece above it, and says where one could begin below it.
+  claim if succeeds and piece.role == :ordinary and top < grid.rows {
+    begins_at(result[0], top) and has_frames_within(result[result.size - 1], 0)
   }
 
   // The pages have the title, the bylines and the text, letter for letter, and nothing else.
@@ -36,6 +41,19 @@ pub fn piece_pages(piece: Piece, grid: Grid, top: Size = 0) -> List<Page> {
     keeps_whole(heading(piece, grid), stanzas(text, grid), grid.rows, result)
   }
 
+  claim if succeeds and piece.role == :ordinary and piece.body is :poem(text) {
+    if top + unbroken_rows(heading(piece, grid), stanzas(text, grid)) <= grid.rows {
+      result.size == 1
+    }
+  }
+
+  // A picture has one frame on each of its pages, of the height that was asked for.
+  claim if succeeds and piece.body is :picture(_, height) {
+    (piece.role == :spread or result.size == 1) and every page in result {
+      page.frames.size == 1 and has_height(page.frames[0].rows, height, grid)
+    }
+  }
+
   match piece.body {
     :story(text) => text_pages(piece, paragraphs(text, grid), grid, top)
     :poem(text) => text_pages(piece, stanzas(text, grid), grid, top)
@@ -45,6 +63,11 @@ pub fn piece_pages(piece: Piece, grid: Grid, top: Size = 0) -> List<Page> {
 
 // Returns how many rows have to be free for the piece to begin partway down a page.
 pub fn opening_rows(piece: Piece, grid: Grid) -> Int {
+  claim if succeeds and piece.body is :poem(text) {
+    rows = unbroken_rows(heading(piece, grid), stanzas(text, grid))
+    if rows <= grid.rows { result == rows }
+  }
+
   head = heading(piece, grid).size
   body = match piece.body {
     :story(text) => paragraphs(text, grid)
@@ -81,7 +104,13 @@ pub fn heading(piece: Piece, grid: Grid) -> List<Line> {
     + prose_lines(credit(piece), :italic, grid.columns)
 }
 
-fn lowered(lines: [Line], top: Size) -> List<Line> { List.filled(top, Line {}) + lines }
+fn lowered(lines: [Line], top: Size) -> List<Line> {
+  claim line_letters(result) == line_letters(lines) and inked(result) == inked(lines)
+
+  proof no_letters(List.filled(top, Line {}))
+  prove inked(List.filled(top, Line {})) == []
+  List.filled(top, Line {}) + lines
+}
 
 // Returns the groups of lines between blank lines.
 fn groups(text: Str) -> List<List<Text>> {
@@ -173,6 +202,20 @@ fn text_pages(piece: Piece, body: [Block], grid: Grid, top: Size) -> List<Page> 
     keeps_whole(heading(piece, grid), body, grid.rows, result)
   }
 
+  claim if succeeds {
+    every page in result { is_tidy(page, grid.rows) }
+  }
+
+  claim if succeeds and top < grid.rows {
+    begins_at(result[0], top)
+      and if heading(piece, grid).first() is some(title) { result[0].lines.get(top) == title }
+  }
+
+  claim if succeeds and piece.role == :ordinary {
+    (every page in result { page.frames == [] })
+      and if top + unbroken_rows(heading(piece, grid), body) <= grid.rows { result.size == 1 }
+  }
+
   var blocks: List<Block> = [
     Block { lines: lowered(heading(piece, grid), top), is_kept_together: true },
   ]
@@ -225,6 +268,20 @@ fn picture_pages(
     line_letters(all_lines(result)) == line_letters(heading(piece, grid)) + letters(caption else "")
   }
 
+  claim if succeeds {
+    begins_at(result[0], top)
+      and result[0].lines.size >= 1
+      and if heading(piece, grid).first() is some(title) { result[0].lines.get(top) == title }
+  }
+
+  claim if succeeds {
+    every page in result {
+      is_tidy(page, grid.rows)
+        and page.frames.size == 1
+        and has_height(page.frames[0].rows, height, grid)
+    }
+  }
+
   var above = heading(piece, grid), below = prose_lines(caption else "", :plain, grid.columns)
   if not above.is_empty() { above.push(Line {}) }
   if not below.is_empty() { below.insert(0, Line {}) }
@@ -245,7 +302,7 @@ fn picture_pages(
 
 // A picture with no height takes all of the `room`, which is in rows.
 fn frame_rows(piece: Piece, height: Millimetres?, room: Int, grid: Grid) -> Int {
-  claim if succeeds { min_picture_rows <= result <= room }
+  claim if succeeds { result <= room and has_height(result, height, grid) }
 
   if room < min_picture_rows {
     fail Problem {
@@ -264,6 +321,20 @@ fn frame_rows(piece: Piece, height: Millimetres?, room: Int, grid: Grid) -> Int 
   }
 
   max((wanted * millimetre).ceil_div(grid.row_height), min_picture_rows)
+}
+
+// It's the fewest rows that are that many millimetres tall, but never fewer than three.
+spec fn has_height(rows: Int, height: Millimetres?, grid: Grid) -> Bool {
+  rows >= 3
+    and if height is some(wanted) {
+      rows * grid.row_height >= 100 * wanted
+        and (rows == 3 or (rows - 1) * grid.row_height < 100 * wanted)
+    }
+}
+
+// This is how tall a text is with no page break.
+pub spec fn unbroken_rows(head: [Line], body: [Block]) -> Int {
+  head.size + flow.rows_with_gaps(body)
 }
 
 pub spec fn line_letters(lines: [Line]) -> [u8] { lines.flat_map(line => letters(line.text)) }
