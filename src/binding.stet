@@ -25,15 +25,9 @@ pub fn first_pages(runs: [Run], pages_before: Size) -> List<Int> {
   var starts = List<Int>(), next = pages_before + 1
   for done, run in runs {
     invariant starts.size == done and next == page_after(runs, starts, pages_before, done)
-    invariant every at in 0..done { starts_well(runs, starts, pages_before, at) }
     invariant every at in 0..done {
       pages_before < starts[at]
         and every earlier in 0..at { ends_before(runs, starts, earlier, at) }
-    }
-
-    invariant every at in 0..done {
-      last = starts[at] + runs[at].pages.size
-      last < next or (last == next and runs[at].bottom() <= runs[done - 1].bottom())
     }
 
     if run.top > 0 { next -= 1 }
@@ -86,17 +80,9 @@ pub fn bind(front: [Page], runs: [Run], fillers: [Page], back_cover: Page) -> Bo
       is_in_a_run(index + 1, runs, starts, done) or is_padding(book.pages[index], fillers)
     }
 
-    invariant book.pages.size >= front.size
-      and every at in 0..front.size { book.pages[at] == front[at] }
     invariant every at in 0..done { is_printed(runs, starts, book.pages, at, done) }
     invariant if done > 0 and not runs[done - 1].is_spread {
       has_frames_within(book.pages[book.pages.size - 1], 0)
-    }
-
-    invariant every rows: Int {
-      if are_tidy(front, runs, fillers, rows) {
-        every page in book.pages { is_tidy(page, rows) }
-      }
     }
 
     if run.top > 0 {

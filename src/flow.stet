@@ -31,7 +31,6 @@ pub fn flow(blocks: [Block], rows: Rows) -> List<Page> {
     invariant inked(all_lines(pages)) == inked(block_lines(blocks[..done]))
     invariant if done == 0 { pages == [Page {}] }
     invariant every page in pages { page.frames == [] }
-    invariant if done > 0 { begins_with(pages[0], blocks[0].lines, rows) }
     invariant if done > 0 and rows_with_gaps(blocks[..done]) - 1 <= rows {
       pages.size == 1 and pages[0].lines.size < rows_with_gaps(blocks[..done])
     }

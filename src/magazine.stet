@@ -188,9 +188,7 @@ fn contents_pages(listed: [Piece], runs: [Run], grid: Grid) -> List<Page> {
     if pages.size <= reserved {
       spec written = pages
       pages.grow_to(reserved, Page {})
-      prove pages == written + pages[written.size..]
       prove flow.all_lines(pages[written.size..]) == []
-      prove flow.all_lines(pages) == flow.all_lines(written)
       proof flat_map_same(
         entries(listed, starts),
         entry => contents.entry_letters(entry),

@@ -108,7 +108,6 @@ fn lowered(lines: [Line], top: Size) -> List<Line> {
   claim line_letters(result) == line_letters(lines) and inked(result) == inked(lines)
 
   proof no_letters(List.filled(top, Line {}))
-  prove inked(List.filled(top, Line {})) == []
   List.filled(top, Line {}) + lines
 }
 
@@ -223,6 +222,16 @@ fn text_pages(piece: Piece, body: [Block], grid: Grid, top: Size) -> List<Page> 
   var pages = flow.flow(blocks, grid.rows)
   spec flowed = pages
   spec head = blocks[0].lines
+
+  // The empty rows above the title stay on the first page, with the title below them.
+  prove if top < grid.rows {
+    begins_at(pages[0], top)
+      and if heading(piece, grid).first() is some(title) { pages[0].lines.get(top) == title }
+  } by {
+    prove flow.begins_with(pages[0], head, grid.rows)
+    prove every row in 0..top { head[row] == Line {} }
+  }
+
   proof empty_rows_have_no_letters(block_lines(blocks))
   prove every at, stanza in body {
     if stanza.is_kept_together and stanza.lines.size <= grid.rows {
