@@ -1,7 +1,10 @@
 # Notes
 
 ## Open questions about the spec
-None.
+- With `mark-continued: yes`, a stanza that fits on a page may not fit under the "continued" row and
+  its empty row. The ticket wants those on every later page, but rule 3 outranks it, so the stanza
+  stays whole. If it's one row short of a page, the empty row is left out. If it fills the page, both
+  are, and that page doesn't say what it continues. Is that what the club wants?
 
 ## Rules that must always hold
 1. Folding and nesting the sheets gives every page once, upright and in order.
@@ -21,6 +24,8 @@ None.
 12. Sharing never splits a picture, or a poem that fits on one page.
 13. Spreads, pictures with no `height`, fillers, the covers and the contents share a page with
     nothing.
+14. A "continued" row names the piece that goes on below it, and is never on that piece's first page.
+15. Without `mark-continued: yes`, no page has a "continued" row, or leaves room for one.
 
 ## Other rules
 - Each sheet is folded once, so it carries four pages.
@@ -30,6 +35,8 @@ None.
 - Covers and blank pages have no page number.
 - A stanza is measured after wrapping. If it fits on a page but not under its title, the title stays
   on a page alone. A stanza that's taller than a page is split.
+- A "continued" row has the title as its heading prints it, so a run of spaces counts as one. A page
+  that follows a title on its own, or that has the rest of a very long heading, gets the row too.
 - A line of verse that's too wide continues on indented lines. A word that's wider than the page is
   broken with no hyphen. Tab stops in verse are four columns apart.
 - Each line of text on a sheet asks for its own spacing to be kept, as the drawing's root does.
@@ -66,7 +73,8 @@ None.
   spaces, and it's found anywhere.
 - A byline is searched only for parts of names. So nothing is said of one that has a private phone
   number, or a name that's run together, as in "samokafor_fan".
-- Fillers and bylines are searched even if they aren't used.
+- Fillers and bylines are searched even if they aren't used. The program's own words, "Contents" and
+  "(continued)", aren't. A title is warned of once, however many pages repeat it.
 - Warnings are in order of the name's line, then zine.txt, then the other files as they're first
   listed. A file that's listed twice under one name is warned of once.
 - A message about a wrong id or key has "..." in its place if it contains a word of any `name` or
