@@ -6,7 +6,10 @@ pub type Rows = Int where it >= 1
 // A stanza or a heading is kept together. A paragraph of prose may run over a page break.
 pub data Block { lines: List<Line>, is_kept_together: Bool }
 
-pub fn flow(blocks: [Block], rows: Rows) -> List<Page> {
+// Each page after the first begins with `headroom` empty rows, or with fewer if a block that's kept
+// together needs them.
+pub fn flow(blocks: [Block], rows: Rows, headroom: Size = 0) -> List<Page> {
+  require headroom + 2 <= rows
   claim result.size >= 1
   claim every page in result { page.lines.size <= rows and page.frames == [] }
 
@@ -37,7 +40,7 @@ pub fn flow(blocks: [Block], rows: Rows) -> List<Page> {
 
     // Pages only grow, so a stanza that's whole on one stays whole.
     spec before = pages
-    add_block(edit pages, block, rows)
+    add_block(edit pages, block, rows, headroom)
     prove every at in 0..done {
       if is_whole_after(inked(block_lines(blocks[..at])), blocks[at].lines, before) {
         is_whole_after(inked(block_lines(blocks[..at])), blocks[at].lines, pages)
@@ -50,7 +53,8 @@ pub fn flow(blocks: [Block], rows: Rows) -> List<Page> {
   pages
 }
 
-fn add_block(edit pages: List<Page>, block: Block, rows: Rows) {
+fn add_block(edit pages: List<Page>, block: Block, rows: Rows, headroom: Size) {
+  proved require headroom + 2 <= rows
   proved require pages.size >= 1 and every page in pages { page.lines.size <= rows }
   claim every page in pages { page.lines.size <= rows }
   claim only_grew(old pages, pages)
@@ -71,10 +75,11 @@ fn add_block(edit pages: List<Page>, block: Block, rows: Rows) {
 
   used = pages[pages.size - 1].lines.size
   if used > 0 {
-    if rows_needed(block, rows) < rows - used {
+    needed = rows_needed(block, rows)
+    if needed < rows - used {
       extend_last(edit pages, [Line {}])
     } else {
-      begin_page(edit pages)
+      begin_page(edit pages, min(headroom, rows - needed))
     }
   }
 
@@ -111,7 +116,7 @@ fn add_block(edit pages: List<Page>, block: Block, rows: Rows) {
 
     invariant inked(all_lines(pages)) == inked(all_lines(old pages)) + inked(block.lines[..done])
 
-    if pages[pages.size - 1].lines.size == rows { begin_page(edit pages) }
+    if pages[pages.size - 1].lines.size == rows { begin_page(edit pages, headroom) }
     extend_last(edit pages, [line])
   }
 }
@@ -123,10 +128,10 @@ pub fn rows_needed(block: Block, rows: Rows) -> Int {
   if block.is_kept_together and size <= rows { size } else { min(size, 2) }
 }
 
-fn begin_page(edit pages: List<Page>) {
-  claim all_lines(pages) == all_lines(old pages)
+fn begin_page(edit pages: List<Page>, empty_rows: Size) {
+  claim inked(all_lines(pages)) == inked(all_lines(old pages))
 
-  pages.push(Page {})
+  pages.push(Page { lines: List.filled(empty_rows, Line {}) })
 }
 
 fn extend_last(edit pages: List<Page>, lines: [Line]) {
