@@ -12,12 +12,12 @@ const gap_rows = 2
 pub data SharedPage { number: Int, lines: List<Int> }
 
 // Sets each of the listed pieces, in order.
-pub fn runs(listed: [Piece], shares_pages: Bool, grid: Grid) -> List<Run> {
+pub fn runs(listed: [Piece], shares_pages: Bool, grid: Grid, headroom: Size = 0) -> List<Run> {
   proved require grid.rows >= 1 and every piece in listed { piece.role != :filler }
   claim if succeeds { result.size == listed.size and binding.can_be_bound(result) }
   claim if succeeds {
     every at, piece in listed {
-      typeset.piece_pages(piece, grid, result[at].top) returns pages
+      typeset.piece_pages(piece, grid, result[at].top, headroom) returns pages
         and result[at].pages == pages
         and result[at].is_spread == (piece.role == :spread)
         and result[at].top < grid.rows
@@ -59,7 +59,7 @@ pub fn runs(listed: [Piece], shares_pages: Bool, grid: Grid) -> List<Run> {
   for at, piece in listed {
     invariant set.size == at and binding.can_be_bound(set)
     invariant every done in 0..at {
-      typeset.piece_pages(listed[done], grid, set[done].top) returns pages
+      typeset.piece_pages(listed[done], grid, set[done].top, headroom) returns pages
         and set[done].pages == pages
     }
 
@@ -98,7 +98,7 @@ pub fn runs(listed: [Piece], shares_pages: Bool, grid: Grid) -> List<Run> {
       0
     }
 
-    pages = typeset.piece_pages(piece, grid, top)
+    pages = typeset.piece_pages(piece, grid, top, headroom)
     set.push(Run { pages, is_spread: piece.role == :spread, top })
   }
 

@@ -11,8 +11,9 @@ import ./zine { Millimetres, Piece }
 
 const min_picture_rows = 3
 
-// The piece begins on row `top`, and the rows above that are left empty.
-pub fn piece_pages(piece: Piece, grid: Grid, top: Size = 0) -> List<Page> {
+// The piece begins on row `top`, and the rows above that are left empty. So is the `headroom` on
+// its later pages, unless it's a spread or a filler.
+pub fn piece_pages(piece: Piece, grid: Grid, top: Size = 0, headroom: Size = 0) -> List<Page> {
   claim if succeeds {
     match piece.role {
       :ordinary => result.size >= 1
@@ -55,8 +56,8 @@ pub fn piece_pages(piece: Piece, grid: Grid, top: Size = 0) -> List<Page> {
   }
 
   match piece.body {
-    :story(text) => text_pages(piece, paragraphs(text, grid), grid, top)
-    :poem(text) => text_pages(piece, stanzas(text, grid), grid, top)
+    :story(text) => text_pages(piece, paragraphs(text, grid), grid, top, headroom)
+    :poem(text) => text_pages(piece, stanzas(text, grid), grid, top, headroom)
     :picture(caption, height) => picture_pages(piece, caption, height, grid, top)
   }
 }
@@ -191,7 +192,7 @@ fn verse_lines(typed: [Text], columns: wrap.Columns) -> List<Line> {
   lines
 }
 
-fn text_pages(piece: Piece, body: [Block], grid: Grid, top: Size) -> List<Page> {
+fn text_pages(piece: Piece, body: [Block], grid: Grid, top: Size, headroom: Size) -> List<Page> {
   claim if succeeds {
     line_letters(all_lines(result))
       == line_letters(heading(piece, grid)) + line_letters(block_lines(body))
@@ -219,7 +220,7 @@ fn text_pages(piece: Piece, body: [Block], grid: Grid, top: Size) -> List<Page> 
     Block { lines: lowered(heading(piece, grid), top), is_kept_together: true },
   ]
   blocks.extend(body)
-  var pages = flow.flow(blocks, grid.rows)
+  var pages = flow.flow(blocks, grid.rows, if piece.role == :ordinary { headroom } else { 0 })
   spec flowed = pages
   spec head = blocks[0].lines
 
