@@ -1,6 +1,7 @@
 // Lays out a whole zine, from cover to cover.
 import ./binding { Run }
 import ./contents { Entry }
+import ./continued
 import ./covers
 import ./flow
 import ./page { Page, is_tidy }
@@ -147,7 +148,9 @@ pub fn lay_out(zine: Zine) -> Magazine {
   grid = paper.grid(zine.printing.sheet, zine.printing.points)
   listed = zine.pieces.filter(piece => piece.role != :filler)
   fillers = zine.pieces.filter(piece => piece.role == :filler)
-  runs = sharing.runs(listed, zine.shares_pages, grid)
+  headroom = if zine.marks_continued { continued.headroom } else { 0 }
+  unmarked = sharing.runs(listed, zine.shares_pages, grid, headroom)
+  runs = if zine.marks_continued { continued.mark(listed, unmarked, grid) } else { unmarked }
   filler_pages = fillers.map(piece => typeset.piece_pages(piece, grid)[0])
   prove every at, page in filler_pages { is_a_filler(page, zine) and is_tidy(page, grid.rows) } by {
     prove typeset.piece_pages(fillers[at], grid) == [page]

@@ -813,3 +813,104 @@ test "share-pages is yes or no" with scenarios {
       == refused("zine.txt:5: 'share-pages' is 'yes' or 'no'")
   })
 }
+
+const a4_marked = "{a4}mark-continued: yes\n"
+const three_blank = "3 pages are blank; a filler could go there"
+
+fn story_row(number: Int) -> Text {
+  "Row {number.zero_pad(2)} of the story goes on right up to the far margin."
+}
+
+// Writes a story of one paragraph that takes this many rows, and returns its four lines of the
+// list.
+fn story_of(title: Str, rows: Int) -> Text {
+  write_file("issue/story.txt", List.filled_by(rows, at => story_row(at + 1)).join("\n"))
+  "\n[story]\ntitle: {title}\nfile: story.txt\n"
+}
+
+fn rows_of_page(number: Int) -> List<Text> {
+  written("reading-copy.txt")
+    .split_text("\n\n=")
+    .list()[number - 1]
+    .lines()
+    .map(row => "{row}")
+    .split_off(2)
+}
+
+test "a continued row takes two of a page's rows, on the sheets and in the reading copy"
+    with scenarios {
+  with_issue(() => {
+    expect run_list(a4_marked + story_of("Tram", 73)) == printed(["8 pages on 2 sheets", two_blank])
+    expect rows_of_page(2) == ["Contents", "", "Tram {".".repeat(51)} 3"]
+    expect rows_of_page(3)[..3] == ["Tram", "", story_row(1)]
+    expect rows_of_page(4)[..3] == ["Tram (continued)", "", story_row(37)]
+    expect rows_of_page(5) == ["Tram (continued)", "", story_row(73)]
+
+    drawn =
+      written("04-sheet-2-back.svg").split_text("<text").filter(part => part.contains("(cont"))
+    expect drawn.map(part => part.contains(`font-style="italic"`)) == [true, true]
+  })
+}
+
+test "a title that would make the row too wide is left out of it" with scenarios {
+  with_issue(() => {
+    expect run_list(a4_marked + story_of("The Night That We All Missed the Last Tram to Bury", 72))
+      == printed(["8 pages on 2 sheets", three_blank])
+    expect rows_of_page(4)[..3] == ["(continued)", "", story_row(37)]
+  })
+}
+
+test "mark-continued: no is the same as leaving it out" with scenarios {
+  with_issue(() => {
+    expect run_list("{a4}mark-continued: No\n{story_of("Tram", 73)}")
+      == printed(["8 pages on 2 sheets", three_blank])
+    expect rows_of_page(4)[0] == story_row(37)
+    with_no = written(".made-by-zine")
+    expect run_list(a4 + story_of("Tram", 73)).exit_code == 0
+    expect written(".made-by-zine") == with_no
+  })
+}
+
+test "a marked poem may need another page" with scenarios {
+  with_issue(() => {
+    expect run_list(a4_marked + poem_of("Rain", List.filled(25, 2)))
+      == printed(["8 pages on 2 sheets", two_blank])
+    expect rows_of_page(5) == ["Rain (continued)", "", "verse 25, line 1", "verse 25, line 2"]
+  })
+}
+
+test "the next piece's opening has to fit in the rows that a marked page has left" with scenarios {
+  with_issue(() => {
+    both = "{a4_shared}mark-continued: yes\n"
+    expect run_list(both + story_of("Tram", 65) + poem_of("Quiz", [3])) == printed([
+      "8 pages on 2 sheets",
+      three_blank,
+      "page 4 is shared by the pieces at lines 8, 12",
+    ])
+    expect run_list(both + story_of("Tram", 66) + poem_of("Quiz", [3]))
+      == printed(["8 pages on 2 sheets", two_blank])
+  })
+}
+
+test "a spread isn't marked, so it still holds two full pages" with scenarios {
+  with_issue(() => {
+    expect run_list(a4_marked + story_of("Tram", 74).replace("[", "[spread "))
+      == printed(["8 pages on 2 sheets", three_blank])
+    expect not written("reading-copy.txt").contains("continued")
+  })
+}
+
+test "a contents list of several pages isn't marked" with scenarios {
+  with_issue(() => {
+    expect run_list(a4_marked + poem_of("Quiz", [3]).repeat(25)).exit_code == 0
+    expect rows_of_page(3)[0].starts_with("Quiz ...")
+    expect not written("reading-copy.txt").contains("continued")
+  })
+}
+
+test "mark-continued is yes or no" with scenarios {
+  with_issue(() => {
+    expect run_list("{a4}mark-continued: always\n{poem_of("Quiz", [3])}")
+      == refused("zine.txt:5: 'mark-continued' is 'yes' or 'no'")
+  })
+}

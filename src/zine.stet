@@ -8,7 +8,14 @@ import ./warnings { Findings, Warning }
 // The warnings are kept out of the Zine, so that they can't change what's printed.
 pub data Issue { zine: Zine, warnings: List<Warning> }
 
-pub data Zine { cover: Cover, printing: Printing, pieces: List<Piece>, shares_pages: Bool = false }
+pub data Zine {
+  cover: Cover,
+  printing: Printing,
+  pieces: List<Piece>,
+  shares_pages: Bool = false,
+  marks_continued: Bool = false,
+}
+
 pub data Cover { title: Text, subtitle: Text?, back: Text? }
 pub data Printing { sheet: Sheet, flip: Flip, points: Points }
 
@@ -62,10 +69,13 @@ pub fn parse(source: Str, read_text: fn(Field) -> Text fails Problem) -> Issue {
 
   parsed = sections.parse(source)
   settings = parsed[0]
-  settings.allow_only(["title", "subtitle", "back", "sheet", "flip", "type-size", "share-pages"])
+  settings.allow_only([
+    "title", "subtitle", "back", "sheet", "flip", "type-size", "share-pages", "mark-continued",
+  ])
   cover = parse_cover(settings)
   printing = parse_printing(settings)
   shares_pages = is_yes(settings, "share-pages")
+  marks_continued = is_yes(settings, "mark-continued")
 
   var roster = Roster.new()
   for section in parsed[1..] {
@@ -96,7 +106,7 @@ pub fn parse(source: Str, read_text: fn(Field) -> Text fails Problem) -> Issue {
   }
 
   warnings = check_privacy(cover, pieces, parsed, described, roster)
-  Issue { zine: Zine { cover, printing, pieces, shares_pages }, warnings }
+  Issue { zine: Zine { cover, printing, pieces, shares_pages, marks_continued }, warnings }
 }
 
 // This includes fillers and bylines that may not be used, since a small edit could bring one in.

@@ -168,3 +168,25 @@ test "any other value for them, or either in the other's place, is refused at it
   expect parsed("{settings}new-page: yes") fails Problem { line: 4, .. }
   expect parsed("{settings}[picture]\ntitle: T\nshare-pages: yes") fails Problem { line: 6, .. }
 }
+
+test "mark-continued is yes or no, and no by default" {
+  (line, is_set) = each(
+    ("mark-continued: yes", true),
+    ("mark-continued: YES", true),
+    ("mark-continued: No", false),
+    ("share-pages: yes", false),
+  )
+  expect parsed("{settings}{line}\n[picture]\ntitle: T").marks_continued == is_set
+}
+
+test "any other value for mark-continued, or one on a piece, is refused at its line" {
+  expect parsed("{settings}mark-continued: {each("always", "y", "true")}") fails Problem {
+    line: 4,
+    ..,
+  }
+
+  expect parsed("{settings}[poem]\ntitle: T\nmark-continued: yes\nfile: a") fails Problem {
+    line: 6,
+    ..,
+  }
+}
