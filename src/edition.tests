@@ -57,13 +57,17 @@ fn check_margins(fragments: [Fragment], sheet: Sheet, points: Points) {
       continue
     }
 
-    for element in edition[2..].flat_map(
-      file => file.contents.split_text("<text")[1..].map(part => "{part}")
-    ) {
-      (x, y) = (attribute(element, "x"), attribute(element, "y"))
-      expect 1200 <= x and x + attribute(element, "textLength") <= sheet.width / 2 - 1200
-      expect 1200 <= y - attribute(element, "font-size") and y <= sheet.height - 1200
-    }
+    check_drawn(edition, sheet)
+  }
+}
+
+fn check_drawn(edition: [File], sheet: Sheet) {
+  for element in edition[2..].flat_map(
+    file => file.contents.split_text("<text")[1..].map(part => "{part}")
+  ) {
+    (x, y) = (attribute(element, "x"), attribute(element, "y"))
+    expect 1200 <= x and x + attribute(element, "textLength") <= sheet.width / 2 - 1200
+    expect 1200 <= y - attribute(element, "font-size") and y <= sheet.height - 1200
   }
 }
 
@@ -77,6 +81,18 @@ test "odd text is drawn inside the margins, on any paper" (
 
 test "odd text is drawn inside the margins, on the smallest page" (fragments: Fragments) {
   check_margins(fragments, :a5, 24)
+}
+
+test "a continued row is drawn inside the margins, whatever the title" (
+  fragments: Fragments,
+  points: Points,
+) {
+  title = "x{fragments.map(fragment => fragment.text).join("")}"
+  source = "title: T\nsheet: A5\nflip: long edge\ntype-size: {points}\nmark-continued: yes\n"
+    + "[poem]\ntitle: {title}\nfile: a"
+  edition = made(source, "la\n".repeat(50)) else panic("it was refused")
+  expect edition[0].contents.contains("(continued)\n\nla\n")
+  check_drawn(edition, :a5)
 }
 
 test "a banner at the very top of the cover is inside the margin" {

@@ -42,12 +42,19 @@ fn pieces(drafts: [Draft]) -> List<Piece> {
   List.filled_by(drafts.size, id => piece(id, drafts[id]))
 }
 
-fn laid_out(listed: [Piece], sheet: Sheet, points: Points, shares_pages: Bool = false) -> Magazine {
+fn laid_out(
+  listed: [Piece],
+  sheet: Sheet,
+  points: Points,
+  shares_pages: Bool = false,
+  marks_continued: Bool = false,
+) -> Magazine {
   lay_out(Zine {
     cover: Cover { title: "Crumbs", subtitle: none, back: "Bye" },
     printing: Printing { sheet, flip: :short_edge, points },
     pieces: copy listed,
     shares_pages,
+    marks_continued,
   })
 }
 
@@ -252,8 +259,8 @@ test "equal spreads and refrains are each placed well, as the contents list rewr
   check_offers(List.filled_by(count, at => if at % 2 == 0 { spread } else { poem }), :a5, 24)
 }
 
-// What follows is a slow model of sharing, which fills pages a row at a time. It shares only the
-// wrapping of a line with the program.
+// What follows is a slow model of sharing and of "continued" rows, which fills pages a row at a
+// time. It shares only the wrapping of a line with the program.
 type Few = Int where 1 <= it <= 3
 type Groups = List<Count> where 1 <= it.size <= 3
 type Tall = Int where 1 <= it <= 32
@@ -289,11 +296,16 @@ fn numbered(id: Int, sizes: [Count], tail: Str) -> Text {
 // A row of a frame is "#" and its picture's title. `owners` has the pieces that are on the page.
 data Leaf { rows: List<Text> = [], owners: List<Int> = [] }
 
-fn write_row(edit leaves: List<Leaf>, row: Str, id: Int, grid: Grid) {
-  if leaves[leaves.size - 1].rows.size == grid.rows { leaves.push(Leaf {}) }
+fn write_row(edit leaves: List<Leaf>, row: Str, id: Int) {
   edit leaf = leaves[leaves.size - 1]
   leaf.rows.push(row)
   leaf.owners.push_unique(id)
+}
+
+// Returns the rows that a later page of the piece begins with.
+fn model_mark(listed: Piece, grid: Grid) -> List<Text> {
+  named = "{listed.title else panic("it has a title")} (continued)"
+  [if named.size > grid.columns { "(continued)" } else { named }, ""]
 }
 
 // Returns the piece's heading, and then its stanzas, its paragraphs, or its frame and caption.
@@ -320,7 +332,7 @@ fn model_groups(listed: Piece, grid: Grid) -> List<List<Text>> {
 }
 
 // Returns the pages after the `front` ones, or none if a picture doesn't fit.
-fn model(items: [Item], front: Int, grid: Grid) -> List<Leaf>? {
+fn model(items: [Item], front: Int, is_marked: Bool, grid: Grid) -> List<Leaf>? {
   var leaves = List<Leaf>()
   for id, item in items {
     listed = item.piece(id)
@@ -347,22 +359,29 @@ fn model(items: [Item], front: Int, grid: Grid) -> List<Leaf>? {
       and items[id - 1..id + 1].all(each => each.form is not :full | :spread)
       and leaves[leaves.size - 1].rows.size + 2 + opening <= grid.rows
     if follows {
-      for _ in 0..2 { write_row(edit leaves, "", id, grid) }
+      for _ in 0..2 { write_row(edit leaves, "", id) }
     } else {
       if item.form == :spread and (front + leaves.size) % 2 == 0 { leaves.push(Leaf {}) }
       leaves.push(Leaf {})
     }
 
+    mark = if is_marked { model_mark(listed, grid) } else { [] }
     for at, group in groups {
       if at > 0 {
         if leaves[leaves.size - 1].rows.size + 1 + least[at] <= grid.rows {
-          write_row(edit leaves, "", id, grid)
+          write_row(edit leaves, "", id)
         } else {
-          leaves.push(Leaf {})
+          // The mark may not split a stanza that fits on a page.
+          var above = copy mark
+          while above.size + least[at] > grid.rows { _ = above.pop() }
+          leaves.push(Leaf { rows: above })
         }
       }
 
-      for row in group { write_row(edit leaves, row, id, grid) }
+      for row in group {
+        if leaves[leaves.size - 1].rows.size == grid.rows { leaves.push(Leaf { rows: mark }) }
+        write_row(edit leaves, row, id)
+      }
     }
 
     if item.form == :spread {
@@ -388,11 +407,17 @@ fn Page.framed_rows(self) -> List<Text> {
   rows
 }
 
-fn check_sharing(items: [Item], sheet: Sheet, points: Points) {
+fn check_sharing(items: [Item], sheet: Sheet, points: Points, is_marked: Bool = false) {
   grid = paper.grid(sheet, points)
   listed = List.filled_by(items.size, id => items[id].piece(id))
-  magazine = laid_out(listed, sheet, points, shares_pages: true) catch _ {
-    expect model(items, 2, grid) is none
+  magazine = laid_out(
+    listed,
+    sheet,
+    points,
+    shares_pages: true,
+    marks_continued: is_marked,
+  ) catch _ {
+    expect model(items, 2, is_marked, grid) is none
     return
   }
 
@@ -401,7 +426,7 @@ fn check_sharing(items: [Item], sheet: Sheet, points: Points) {
     + (magazine.pages.find_last_where(
       page => page.lines.any(line => line.text.contains(". ")and line.text.contains(" ."))
     ) else 0)
-  leaves = model(items, front, grid) else panic("a picture doesn't fit")
+  leaves = model(items, front, is_marked, grid) else panic("a picture doesn't fit")
   expect magazine.pages[front..magazine.pages.size - 1].map(page => page.framed_rows())
     == leaves.map(leaf => leaf.rows)
 
@@ -423,4 +448,12 @@ test "shared pages match the model, on any paper" (items: Items, sheet: Sheet, p
 
 test "shared pages match the model, on small pages" (items: Items) {
   check_sharing(items, :a5, each(12, 16, 20, 24))
+}
+
+test "marked pages match the model, on any paper" (items: Items, sheet: Sheet, points: Points) {
+  check_sharing(items, sheet, points, is_marked: true)
+}
+
+test "marked pages match the model, on small pages" (items: Items) {
+  check_sharing(items, :a5, each(12, 16, 20, 24), is_marked: true)
 }
