@@ -6,6 +6,7 @@ sheet: A4
 flip: short edge
 type-size: 11
 share-pages: yes
+mark-continued: yes
 
 [contributor sam]
 byline: Sam Tempest
