@@ -186,11 +186,11 @@ def read_booklet(out, paper, flip):
             for number, (inks, rows) in enumerate(zip(folded, copies), 1)]
 
 
-def write_issue(issue, sheet, flip, poems, sharing):
+def write_issue(issue, sheet, flip, poems, sharing, marking):
     """Returns the indented lines that have to be printed, and the frames in order."""
     issue.mkdir(exist_ok=True)
     listed = f"title: Crumbs\nback: Bye\nsheet: {sheet}\nflip: {flip}\ntype-size: 14\n"
-    listed += f"share-pages: {sharing}\n"
+    listed += f"share-pages: {sharing}\nmark-continued: {marking}\n"
     verses, frames = [], []
     for poem in range(poems):
         lines = (f"poem {poem} line {line} " * (line % 5) for line in range(2 + 7 * poem))
@@ -214,10 +214,10 @@ def write_issue(issue, sheet, flip, poems, sharing):
     return verses, frames
 
 
-def check(sheet, flip, poems, sharing):
-    issue, out = Path("issue"), Path(f"{sheet}-{flip}-{poems}-{sharing}")
+def check(sheet, flip, poems, sharing, marking):
+    issue, out = Path("issue"), Path(f"{sheet}-{flip}-{poems}-{sharing}-{marking}")
     print("checking", out)
-    verses, frames = write_issue(issue, sheet, flip, poems, sharing)
+    verses, frames = write_issue(issue, sheet, flip, poems, sharing, marking)
     subprocess.run([os.environ["PROGRAM"], issue, out], check=True, stdout=subprocess.DEVNULL)
 
     pages = read_booklet(out, PAPER[sheet], flip)
@@ -235,6 +235,17 @@ def check(sheet, flip, poems, sharing):
     if sharing == "yes" and sheet == "A3":
         assert any(len(page.check_frames()) > 1 for page in inside), "no frames share a page"
 
+    # A "continued" row is at the top of a page, and names the poem whose title came last.
+    title, marks = None, 0
+    for page in inside:
+        for ink in page.texts:
+            if re.fullmatch(r"Poem \d+", ink.text):
+                title = ink.text
+            elif "continued" in ink.text:
+                assert (page.row_of(ink), page.typed(ink)) == (0, f"{title} (continued)"), ink
+                marks += 1
+    assert marks == 0 if marking == "no" else marks > 0 or poems < 9, marks
+
     # The instructions give the size of each frame as it's drawn.
     told = re.findall(r"^(?:across )?pages? (\d+) .*?(\d+) mm +(\d+) mm",
                       (out / "folding.txt").read_text(), flags=re.M)
@@ -249,5 +260,5 @@ def check(sheet, flip, poems, sharing):
 for sheet in PAPER:
     for flip in ("short edge", "long edge"):
         for poems in (1, 3, 4, 9):
-            for sharing in ("no", "yes"):
-                check(sheet, flip, poems, sharing)
+            for sharing, marking in (("no", "no"), ("yes", "no"), ("yes", "yes")):
+                check(sheet, flip, poems, sharing, marking)

@@ -1,6 +1,7 @@
 #!/usr/bin/env python3
 """Runs the built program on far more than could be stapled, and checks that nothing is lost."""
 import os
+import re
 import subprocess
 from pathlib import Path
 
@@ -20,11 +21,11 @@ for n in range(POEMS):
 for kind, name in [("story", "paragraph"), ("story", "word"), ("poem", "tabs")]:
     listed += f"[{kind}]\ntitle: Long\nfile: {name}.txt\n"
 listed += "[contributor last]\nbyline: L\nname: Another Brown\ncontact: 07700 900123\n"
-name_line = len(listed.splitlines())  # This counts the share-pages line, which goes first.
+name_line = len(listed.splitlines()) + 1  # This counts the two settings that go first.
 listed += "[picture]\ntitle: Stamp\nheight: 1\n" * PICTURES
 
-for sharing in ("no", "yes"):
-    (issue / "zine.txt").write_text(f"share-pages: {sharing}\n{listed}")
+for sharing, marking in (("no", "no"), ("yes", "no"), ("yes", "yes")):
+    (issue / "zine.txt").write_text(f"share-pages: {sharing}\nmark-continued: {marking}\n{listed}")
     printed = subprocess.check_output([os.environ["PROGRAM"], issue, "out"], text=True, timeout=120)
     part = f"for part of the name on line {name_line}"
     assert [line for line in printed.splitlines() if line.startswith("check")] == [
@@ -38,6 +39,8 @@ for sharing in ("no", "yes"):
     for text in (copy, sheets.replace(' Z"', '"')):  # A frame's path ends with a Z.
         counts = [text.count(part) for part in ("a line of verse", "vixen", "Q", "Z", "Real Name")]
         assert counts == [20 * POEMS, 250_000, 1_000_000, 200_000, 0], counts
+        marked = re.findall(r"Poem (\d+) \(continued\)", text)
+        assert sorted(map(int, marked)) == (list(range(POEMS)) if marking == "yes" else [])
 
     told = Path("out/folding.txt").read_text()
     assert copy.count("picture") == sheets.count("<path") == told.count("Stamp") == PICTURES
