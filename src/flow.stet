@@ -1,5 +1,5 @@
 // Flows blocks of lines down a run of pages, with an empty row between blocks.
-import ./page { Line, Page }
+import ./page { Line, Page, begins_at }
 
 pub type Rows = Int where it >= 1
 
@@ -26,6 +26,10 @@ pub fn flow(blocks: [Block], rows: Rows, headroom: Size = 0) -> List<Page> {
   // The first page begins with as much of the first block as fits.
   claim if blocks.first() is some(first) { begins_with(result[0], first.lines, rows) }
 
+  // Each later page has the headroom. The first block doesn't begin one, so it can't take that
+  // away.
+  claim if blocks.size > 0 { have_headroom(result, headroom, blocks[1..], rows) }
+
   // What fits on one page takes only one.
   claim if rows_with_gaps(blocks) - 1 <= rows { result.size == 1 }
 
@@ -34,6 +38,7 @@ pub fn flow(blocks: [Block], rows: Rows, headroom: Size = 0) -> List<Page> {
     invariant inked(all_lines(pages)) == inked(block_lines(blocks[..done]))
     invariant if done == 0 { pages == [Page {}] }
     invariant every page in pages { page.frames == [] }
+    invariant if blocks.size > 0 { have_headroom(pages, headroom, blocks[1..], rows) }
     invariant if done > 0 and rows_with_gaps(blocks[..done]) - 1 <= rows {
       pages.size == 1 and pages[0].lines.size < rows_with_gaps(blocks[..done])
     }
@@ -68,6 +73,11 @@ fn add_block(edit pages: List<Page>, block: Block, rows: Rows, headroom: Size) {
   }
 
   claim if old pages == [Page {}] { begins_with(pages[0], block.lines, rows) }
+
+  claim every index in (old pages).size..pages.size {
+    begins_at(pages[index], headroom)
+      or (old pages != [Page {}] and is_filled_by(pages[index], block, headroom, rows))
+  }
 
   spec above = (old pages)[0].lines.size
   spec end = block.lines.size + if above > 0 { above + 1 } else { 0 }
@@ -104,6 +114,7 @@ fn add_block(edit pages: List<Page>, block: Block, rows: Rows, headroom: Size) {
   for done, line in block.lines {
     invariant every page in pages { page.lines.size <= rows }
     invariant only_grew(old pages, pages)
+    invariant every index in (old pages).size..pages.size { begins_at(pages[index], headroom) }
     invariant if old pages == [Page {}] {
       pages[0].lines.size == min(done, rows)
         and (pages.size == 1) == (done <= rows)
@@ -153,6 +164,23 @@ pub spec fn rows_with_gaps(blocks: [Block]) -> Int { blocks.sum(block => 1 + blo
 pub spec fn begins_with(page: Page, lines: [Line], rows: Int) -> Bool {
   count = min(lines.size, rows)
   count <= page.lines.size and every row in 0..count { page.lines[row] == lines[row] }
+}
+
+// Each page but the first begins with that many empty rows, unless one of the blocks needs them.
+pub spec fn have_headroom(pages: [Page], headroom: Int, blocks: [Block], rows: Int) -> Bool {
+  every index in 1..pages.size {
+    begins_at(pages[index], headroom)
+      or any block in blocks { is_filled_by(pages[index], block, headroom, rows) }
+  }
+}
+
+// The block is too tall to go below the headroom. It ends on the last row, with nothing above it.
+spec fn is_filled_by(page: Page, block: Block, headroom: Int, rows: Int) -> Bool {
+  top = rows - block.lines.size
+  block.is_kept_together
+    and top < headroom
+    and begins_at(page, top)
+    and is_at(block.lines, page, top)
 }
 
 // The lines are together on one page, and just the `earlier` lines are printed ahead of them. That

@@ -18,9 +18,10 @@ pub data Magazine {
   blank_pages: Int,
   unused_fillers: List<Piece>,
   shared_pages: List<SharedPage>,
-  contents_size: ProofOnly<Int>,  // in pages
-  runs: ProofOnly<List<Run>>,     // one for each listed piece, in the editor's order
-  starts: ProofOnly<List<Int>>,   // the page on which each of those begins
+  contents_size: ProofOnly<Int>,   // in pages
+  runs: ProofOnly<List<Run>>,      // one for each listed piece, in the editor's order
+  unmarked: ProofOnly<List<Run>>,  // the same, before any "continued" rows are written
+  starts: ProofOnly<List<Int>>,    // the page on which each of those begins
 }
 
 pub fn lay_out(zine: Zine) -> Magazine {
@@ -31,7 +32,9 @@ pub fn lay_out(zine: Zine) -> Magazine {
 
   // Each listed piece is between the covers, in the editor's order, and no two have the same row.
   claim if succeeds {
-    result.runs.size == listed_pieces(zine).size and result.starts.size == result.runs.size
+    result.runs.size == listed_pieces(zine).size
+      and result.starts.size == result.runs.size
+      and result.unmarked.size == result.runs.size
   }
 
   claim if succeeds {
@@ -43,18 +46,50 @@ pub fn lay_out(zine: Zine) -> Magazine {
     }
   }
 
-  // It's printed just as it was set. Only the empty rows above its title give way to other pieces.
+  // It's printed just as it was set. Only the empty rows above its title give way to other pieces,
+  // and only an empty first row of a later page to a "continued" row, if the list asks for those.
   claim if succeeds {
-    binding.can_be_bound(result.runs) and every at, piece in listed_pieces(zine) {
-      result.runs[at].pages == typeset.piece_pages(piece, result.grid, result.runs[at].top)
-        and binding.is_printed(result.runs, result.starts, result.pages, at, result.runs.size)
+    every at, piece in listed_pieces(zine) {
+      if zine.marks_continued {
+        continued.is_marked(piece, result.unmarked[at], result.runs[at])
+      } else {
+        result.runs[at] == result.unmarked[at]
+      }
     }
   }
 
-  // Its pages have its title, its bylines and its text, letter for letter, and nothing else.
+  claim if succeeds {
+    binding.can_be_bound(result.runs) and every at, piece in listed_pieces(zine) {
+      result.unmarked[at].pages == typeset.piece_pages(
+        piece,
+        result.grid,
+        result.runs[at].top,
+        if zine.marks_continued { 2 } else { 0 },
+      ) and binding.is_printed(result.runs, result.starts, result.pages, at, result.runs.size)
+    }
+  }
+
+  // Those rows are on every later page of a story or a poem, with an empty row below, as far as a
+  // stanza that fits on the page leaves room.
+  claim if succeeds and zine.marks_continued {
+    every at, piece in listed_pieces(zine) {
+      pages = result.unmarked[at].pages
+      if piece.role == :ordinary {
+        match piece.body {
+          :story(_) => flow.have_headroom(pages, 2, [], result.grid.rows)
+          :poem(text) =>
+            flow.have_headroom(pages, 2, typeset.stanzas(text, result.grid), result.grid.rows)
+          :picture(_, _) => true
+        }
+      }
+    }
+  }
+
+  // Its pages have its title, its bylines and its text, letter for letter, and no other rows.
   claim if succeeds {
     every at, piece in listed_pieces(zine) {
-      typeset.line_letters(flow.all_lines(result.runs[at].pages)) == typeset.piece_letters(piece)
+      typeset.line_letters(flow.all_lines(result.unmarked[at].pages))
+        == typeset.piece_letters(piece)
     }
   }
 
@@ -106,7 +141,7 @@ pub fn lay_out(zine: Zine) -> Magazine {
           typeset.heading(piece, result.grid),
           typeset.stanzas(text, result.grid),
           result.grid.rows,
-          result.runs[at].pages,
+          result.unmarked[at].pages,
         )
       }
     }
@@ -150,6 +185,7 @@ pub fn lay_out(zine: Zine) -> Magazine {
   fillers = zine.pieces.filter(piece => piece.role == :filler)
   headroom = if zine.marks_continued { continued.headroom } else { 0 }
   unmarked = sharing.runs(listed, zine.shares_pages, grid, headroom)
+  spec as_set = unmarked
   runs = if zine.marks_continued { continued.mark(listed, unmarked, grid) } else { unmarked }
   filler_pages = fillers.map(piece => typeset.piece_pages(piece, grid)[0])
   prove every at, page in filler_pages { is_a_filler(page, zine) and is_tidy(page, grid.rows) } by {
@@ -172,6 +208,7 @@ pub fn lay_out(zine: Zine) -> Magazine {
     shared_pages: sharing.shared_pages(listed, runs, book.first_pages),
     contents_size: proof_only(front.size - 1),
     runs: proof_only(runs),
+    unmarked: proof_only(as_set),
     starts: proof_only(book.first_pages),
   }
 }

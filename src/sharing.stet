@@ -28,7 +28,7 @@ pub fn runs(listed: [Piece], shares_pages: Bool, grid: Grid, headroom: Size = 0)
   // What `piece_pages` says of its pages holds for each run.
   claim if succeeds {
     every at, piece in listed {
-      is_run_of(piece, typeset.heading(piece, grid), result[at], grid)
+      is_run_of(piece, typeset.heading(piece, grid), result[at], grid, headroom)
     }
   }
 
@@ -41,6 +41,9 @@ pub fn runs(listed: [Piece], shares_pages: Bool, grid: Grid, headroom: Size = 0)
           grid.rows,
           result[at].pages,
         )
+          and if piece.role == :ordinary {
+            flow.have_headroom(result[at].pages, headroom, typeset.stanzas(text, grid), grid.rows)
+          }
       }
     }
   }
@@ -78,7 +81,7 @@ pub fn runs(listed: [Piece], shares_pages: Bool, grid: Grid, headroom: Size = 0)
     }
 
     invariant every done in 0..at {
-      is_run_of(listed[done], typeset.heading(listed[done], grid), set[done], grid)
+      is_run_of(listed[done], typeset.heading(listed[done], grid), set[done], grid, headroom)
     }
 
     invariant every done in 0..at {
@@ -89,6 +92,9 @@ pub fn runs(listed: [Piece], shares_pages: Bool, grid: Grid, headroom: Size = 0)
           grid.rows,
           set[done].pages,
         )
+          and if listed[done].role == :ordinary {
+            flow.have_headroom(set[done].pages, headroom, typeset.stanzas(text, grid), grid.rows)
+          }
       }
     }
 
@@ -134,7 +140,7 @@ pub fn shared_pages(listed: [Piece], set: [Run], starts: [Int]) -> List<SharedPa
   pages
 }
 
-pub spec fn is_run_of(piece: Piece, head: [Line], run: Run, grid: Grid) -> Bool {
+pub spec fn is_run_of(piece: Piece, head: [Line], run: Run, grid: Grid, headroom: Int) -> Bool {
   run.pages.size >= 1
     and typeset.line_letters(flow.all_lines(run.pages)) == typeset.piece_letters(piece)
     and (every page in run.pages { is_tidy(page, grid.rows) })
@@ -142,7 +148,9 @@ pub spec fn is_run_of(piece: Piece, head: [Line], run: Run, grid: Grid) -> Bool 
     and if piece.role == :spread {
       run.pages.size == 2
     } else {
-      piece.body is not :picture(_, _) or run.pages.size == 1
+      (piece.body is not :picture(_, _) or run.pages.size == 1)
+        and (piece.body is not :story(_) or flow.have_headroom(run.pages, headroom, [], grid.rows))
+        and every index in 1..run.pages.size { run.pages[index].frames == [] }
     }
 }
 

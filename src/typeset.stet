@@ -48,6 +48,19 @@ pub fn piece_pages(piece: Piece, grid: Grid, top: Size = 0, headroom: Size = 0) 
     }
   }
 
+  // Only a stanza that would otherwise be split takes rows from the headroom.
+  claim if succeeds and piece.role == :ordinary {
+    match piece.body {
+      :story(_) => flow.have_headroom(result, headroom, [], grid.rows)
+      :poem(text) => flow.have_headroom(result, headroom, stanzas(text, grid), grid.rows)
+      :picture(_, _) => true
+    }
+  }
+
+  claim if succeeds and piece.role == :ordinary {
+    every index in 1..result.size { result[index].frames == [] }
+  }
+
   // A picture has one frame on each of its pages, of the height that was asked for.
   claim if succeeds and piece.body is :picture(_, height) {
     (piece.role == :spread or result.size == 1) and every page in result {
@@ -138,6 +151,7 @@ fn groups(text: Str) -> List<List<Text>> {
 
 fn paragraphs(text: Str, grid: Grid) -> List<Block> {
   claim line_letters(block_lines(result)) == text_letters(text)
+  claim every block in result { not block.is_kept_together }
 
   blocks = groups(text).map(typed => Block {
     lines: prose_lines(typed.join(" "), :plain, grid.columns),
@@ -213,6 +227,7 @@ fn text_pages(piece: Piece, body: [Block], grid: Grid, top: Size, headroom: Size
 
   claim if succeeds and piece.role == :ordinary {
     (every page in result { page.frames == [] })
+      and flow.have_headroom(result, headroom, body, grid.rows)
       and if top + unbroken_rows(heading(piece, grid), body) <= grid.rows { result.size == 1 }
   }
 

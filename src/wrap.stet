@@ -130,7 +130,7 @@ pub proof fn joining_keeps_letters(parts: [[u8]], gap: [u8]) {
   if parts.size > 1 { joining_keeps_letters(parts[..parts.size - 1], gap) }
 }
 
-proof fn words_have_all_letters(text: [u8]) {
+pub proof fn words_have_all_letters(text: [u8]) {
   decreases text.size
   claim text.word_list().flat_map(word => letters(word)) == letters(text)
 
