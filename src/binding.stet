@@ -76,6 +76,8 @@ pub fn bind(front: [Page], runs: [Run], fillers: [Page], back_cover: Page) -> Bo
   var book = Bound { pages: copy front, first_pages: starts, fillers_used: 0, blank_pages: 0 }
   for done, run in runs {
     invariant book.pages.size + 1 == page_after(runs, starts, front.size, done)
+
+    // Each page so far belongs to a run that's been bound, or pads the book.
     invariant every index in front.size..book.pages.size {
       is_in_a_run(index + 1, runs, starts, done) or is_padding(book.pages[index], fillers)
     }

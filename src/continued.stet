@@ -16,7 +16,7 @@ pub fn mark(listed: [Piece], take runs: List<Run>, grid: Grid) -> List<Run> {
   claim every at, piece in listed { is_marked(piece, (old runs)[at], result[at]) }
 
   for at, piece in listed {
-    invariant runs.size == listed.size
+    // The earlier runs are marked, and the later ones are untouched.
     invariant every done in 0..at { is_marked(listed[done], (old runs)[done], runs[done]) }
     invariant every later in at..runs.size { runs[later] == (old runs)[later] }
 

@@ -85,7 +85,7 @@ pub fn lay_out(zine: Zine) -> Magazine {
     }
   }
 
-  // Its pages have its title, its bylines and its text, letter for letter, and no other rows.
+  // Otherwise its pages have just its title, its bylines and its text, letter for letter.
   claim if succeeds {
     every at, piece in listed_pieces(zine) {
       typeset.line_letters(flow.all_lines(result.unmarked[at].pages))

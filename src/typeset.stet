@@ -244,7 +244,6 @@ fn text_pages(piece: Piece, body: [Block], grid: Grid, top: Size, headroom: Size
     begins_at(pages[0], top)
       and if heading(piece, grid).first() is some(title) { pages[0].lines.get(top) == title }
   } by {
-    prove flow.begins_with(pages[0], head, grid.rows)
     prove every row in 0..top { head[row] == Line {} }
   }
 
