@@ -96,3 +96,96 @@ The owner has already accepted these, and they're still so:
 - A byline may have a private phone number, another member's e-mail address, or "samokafor_fan".
 - `contact: 07700 900123 (6pm)` and `contact: 07700 900123, 12 Canal Street` don't stop that number.
 - A file that's saved into OUT while a run is writing is deleted.
+
+## 2027-01-07, at fea4453
+
+A second review of the same code, so the bugs and gaps above still stand.
+
+Tried on the built program, with nothing found:
+- 2,000 random zines with pictures, spreads and fillers. In the SVG files, the text was inside the
+  margins, nothing overlapped, and a spread's halves met. The instructions' frame sizes and the
+  summary's blank pages, unused fillers and shared pages matched the sheets. In 115 refusals, the
+  greatest `height` that was offered fitted, and a millimetre more didn't.
+- Odd file names, many ways to write ISSUE and OUT, a copied OUT, one with a sheet or its checksums
+  missing, files cut short, and a word processor's control characters.
+- 5,000 contributors, a million digits, a million Thai characters and 200,000 flags. Each took under
+  a second.
+
+There's no browser here, so still no sheet has been drawn or printed. The bugs came from text as it's
+pasted from a web page or a social profile, and from indented verse.
+
+### Bugs, worst first
+
+Each case changes only what it names in the first review's list, which has `name: Don`, and in `s.txt`.
+The numbers go on from that review's.
+
+**5. A private name in small capitals, or in filled circles or squares, is printed with no warning.**
+- Input: the story `Love, ᴅᴏɴ` (U+1D05, U+1D0F, U+0274), or `Love, 🅓🅞🅝`, or `Love, 🅳🅾🅽`. People
+  style their names like this in profiles and signatures.
+- The right answer: refuse, or with `name: Don Whitlock`, warn of line 1. It's the listed name, spelled
+  the same, and anyone can read it. The program does just that for Ⓓⓞⓝ, 🄳🄾🄽, 𝓓𝓸𝓷 and Ｄｏｎ.
+- What it did: exit 0, said only `4 pages on 1 sheet`, and put the name on page 3 under its owner's
+  byline. `contact: don@example.org` doesn't stop `ᴅᴏɴ@ᴇxᴀᴍᴘʟᴇ.ᴏʀɢ` either.
+
+**6. Short words are cut in two if the spaces between them aren't plain ones.**
+- Input: the story `I walked past the door three times before I went in and the first time I was
+  early.`, on one line, with a no-break space (U+00A0) for each space, as some web editors save it. Em
+  spaces (U+2003) and thin spaces (U+2009) do the same, though a line may break at those.
+- The right answer: end the row between two words. NOTES.md breaks a word that's wider than the page,
+  and none here has more than six letters.
+- What it did: exit 0, with no warning. The file looks ordinary, so the editor can't see why.
+
+      I walked past the door three times before I went in and th
+      e first time I was early.
+
+**7. A no-break space at the end of a line of verse can split a stanza that fits** (minor). The line
+has to be nearly as wide as the page. This one has all 58 columns:
+
+    It knows what your mum called me, and what she says to you
+
+- Input: a `[poem]` of that line and U+00A0, and then 37 lines of `la`.
+- The right answer: the stanza whole on page 4 (rule 3), as it is with a plain space there. The two
+  files look the same.
+- What it did: exit 0. It wrapped "you" onto another row, and split the stanza between pages 3 and 4.
+- With a plain space and then U+00A0 after that line, it prints a row with nothing to see, so a stanza
+  of any length reads as two.
+
+**8. In indented verse, a word that fits the page is cut in two** (minor).
+- Input: `sheet: A5`, `type-size: 14`, and a `[poem]` of eight spaces and then
+  `a very self-congratulatory evening`.
+- The right answer: keep the word whole, as in bug 6. It has 19 characters, and the page has 27
+  columns.
+- What it did: exit 0, with no warning.
+
+              a very
+                self-congratulato
+                ry evening
+
+### Gaps, for the owner to decide
+
+Each was seen. In the first six the program exits with 0 and gives no warning.
+
+- **A given name with a hyphen isn't found without it.** With `name: Ji-won Park`, "Love, Jiwon" is
+  printed, and so is "MaryJane" with `name: Mary-Jane Smith`. A part that's hyphenated over a line
+  break, as "Sami-" and "ra" are, is missed too.
+- **A name of single characters with a space between them has no parts.** With `name: 王 明`, another
+  member's `byline: 王明` is printed, though it's the whole name. With `name: 王明` it's warned of.
+- **Arabic and Hebrew join "and" to a name,** so وسميرة gets past `name: سميرة`, and ודנה past
+  `name: דנה`. This is the gap about longer words above, but there it's everyday grammar.
+- **One file can be listed under two people.** If the editor copies a section and forgets to change
+  `file`, one member's story is printed a second time, under another's byline.
+- **A story with a line for each paragraph, and no blank lines, becomes one paragraph,** even if each
+  line is indented. Two people's dialogue runs together: `"Hi," she said. "Hello."`
+- **A line of verse that's too wide loses most of a deep indent.** On A4, lines that are indented by 30,
+  40 and 50 spaces start at 30, 40 and 19 if the last is one column too wide, so a shaped poem changes.
+- **A refusal leaves the earlier edition in OUT, and doesn't say so.** If the editor adds `name: Don`
+  after a run, the next run is refused, but the sheets that say "Love, Don" are still ready to print.
+- **zine.txt can't be a link out of ISSUE,** as it might be to keep the private names off a shared
+  drive. The run exits with 2, `access is denied`, and advice about package.stet. NOTES.md gives that
+  rule only for a `file`.
+
+Two more need a real browser and copier. The files were read, but the harm wasn't seen:
+- Nothing in a sheet says that a Hebrew, Arabic or Urdu line runs from right to left, and direction
+  marks are refused. So such a line is set at the left, and its last "!" is likely to be at the wrong end.
+- Each side is its own one-page file, and the instructions don't say to send them as one job. Printed
+  one at a time, the fronts and backs are likely to land on separate sheets.
