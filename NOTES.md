@@ -1,15 +1,12 @@
 # Notes
 
 ## Open questions about the spec
-- With `mark-continued: yes`, a stanza that fits on a page may not fit under the "continued" row and
-  its empty row. The ticket wants those on every later page, but rule 3 outranks it, so the stanza
-  stays whole. If it's one row short of a page, the empty row is left out. If it fills the page, both
-  are, and that page doesn't say what it continues. Is that what the club wants?
+None.
 
 ## Rules that must always hold
 1. Folding and nesting the sheets gives every page once, upright and in order.
 2. A spread always lands on facing pages.
-3. A stanza that fits on one page is never split.
+3. A stanza that fits on one page is never split, even to make room for a "continued" row.
 4. Only each contributor's chosen byline is printed.
 5. Every word of every listed piece is printed, in order, and inside the margins.
 6. The contents list gives the page on which each piece's title really is.
