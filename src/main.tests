@@ -914,3 +914,28 @@ test "mark-continued is yes or no" with scenarios {
       == refused("zine.txt:5: 'mark-continued' is 'yes' or 'no'")
   })
 }
+
+const one_sheet = "4 pages on 1 sheet"
+
+test "a name that the byline has only inside a longer word is still guarded" with scenarios {
+  with_issue(() => {
+    (byline, name, family, signed) = each(
+      ("Don't Tell Mum", "Don", "Whitlock", "Love, Don"),
+      ("अमिता", "अमित", "शर्मा", "मेरा नाम अमित था"),
+      ("राजू", "राज", "शर्मा", "मेरा नाम राज था"),
+    )
+    story = "A story by {byline}.\n\n{signed}\n"
+    expect run_with_sam("byline: {byline}\nname: {name}\n{sams_story}", story)
+      == refused_story(3, 6)
+    expect run_with_sam("byline: {byline}\nname: {name} {family}\n{sams_story}", story)
+      == printed([one_sheet, "check s.txt for part of the name on line 6: line 3"])
+  })
+}
+
+test "one member's name may be public while another's is guarded" with scenarios {
+  with_issue(() => {
+    people = "byline: अमिता\nname: अमित शर्मा\n[contributor b]\nbyline: Don's Diary\nname: Don"
+    expect run_with_sam("{people}\n{sams_story}", "मेरा नाम अमित था\n\nThanks, Don.\n\nअमिता\n")
+      == printed([one_sheet, "check s.txt for part of the name on line 6: line 1"])
+  })
+}
