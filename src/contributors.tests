@@ -148,3 +148,92 @@ test "a word of a name is no part just when its owner's byline has that word" {
   expect roster("{name}\nbyline: {with_word}").check_printable(text, "this text", none) == []
   expect roster("{name}\nbyline: {without}").check_printable(text, "this text", none) != []
 }
+
+// What a byline may have on each side of a name, and whether that leaves the name a whole word.
+table Before  | text: Str   | is_apart: Bool {
+  nothing     | ""          | true
+  quote       | "'"         | true
+  hyphen      | "Ann-"      | true
+  elided      | "O’"        | true
+  unspaced    | "花"        | true
+  letters     | "Gor"       | false
+  vowel_sign  | "सि"        | false
+  apostrophe  | "Ra'"       | false
+  soft_hyphen | "Gor\u{ad}" | false
+  okina       | "Kaʻ"       | false
+  circled     | "Ⓐ"         | false
+}
+
+table After    | text: Str   | is_apart: Bool {
+  nothing      | ""          | true
+  quote        | "'"         | true
+  hyphen       | "-Ann"      | true
+  possessive   | "’s"        | true
+  trade_mark   | "™"         | true
+  footnote     | "²"         | true
+  unspaced     | "ちゃん"    | true
+  letters      | "na"        | false
+  vowel_sign   | "ा"         | false
+  vowel_below  | "\u{0942}"  | false
+  contraction  | "'t"        | false
+  future       | "’ll"       | false
+  turned_quote | "‘t"        | false
+  apostrophe   | "'sa"       | false
+  soft_hyphen  | "\u{ad}ald" | false
+  circled      | "ⓐ"         | false
+}
+
+fn parts_found(details: Str, text: Str) -> List<Int> {
+  roster("[contributor c]\n{details}").check_printable(text, "this text", none).map(part => part.id)
+}
+
+test "a byline makes a name public only by having it whole, and can always be signed with" {
+  (name, before, after) = (each("Don", "अमित", "অমিত"), each(Before.all), each(After.all))
+  byline = "The {before.text}{name}{after.text} Show"
+  is_private = not (before.is_apart and after.is_apart)
+  (whole, in_part) = ("byline: {byline}\nname: {name}", "byline: {byline}\nname: {name} Wu")
+
+  expect is_refused(whole, "{byline}, that's {name}") == is_private
+  expect is_refused("byline: {byline}\ncontact: @{name}", "love, {name}") == is_private
+  expect parts_found(in_part, "{byline}, that's {name}") == if is_private { [3] } else { [] }
+  expect parts_found(whole, unicode.upper(byline)) == [] and parts_found(in_part, byline) == []
+}
+
+test "a name of several words is public only with the same words" {
+  (name, byline) = each(
+    ("Mary Don", "Mary Don't"),
+    ("अमित शर्मा", "अमिता शर्मा"),
+    ("शर्मा अमित", "शर्मा अमिता"),
+    ("राज शर्मा", "राजू शर्मा"),
+    ("राजू शर्मा", "राज शर्मा"),
+  )
+  expect is_refused("byline: {byline}\nname: {name}", name)
+  expect not is_refused("byline: {byline}\nname: {name}", byline)
+}
+
+test "a byline's word that's spelled as in the name doesn't hide the name" {
+  (name, byline, text) = each(
+    ("Mary Jane Wu", "MaryJane", "MaryJane Wu"),
+    ("Deandre Wu", "De'Andre", "De'Andre Wu"),
+    ("Ben", "Bend It", "Ben'd been there"),
+    ("Don", "Dons", "Don's"),
+    ("सीता", "सी. ता.", "सीता"),
+  )
+  expect is_refused("byline: {byline}\nname: {name}", text)
+}
+
+test "a byline's longer word may still be another member's name" {
+  (sam, jo) = ("byline: Don't Tell Mum\nname: Don", "byline: J\nname: Don")
+  (details, line) = each(("{sam}\n[contributor j]\n{jo}", 6), ("{jo}\n[contributor s]\n{sam}", 3))
+  expect parts_found(details, "I don't") fails Problem {
+    message: "this text would print the private detail on line {line}",
+    ..,
+  }
+
+  expect parts_found(details.replace("name: Don", "name: Don Wu"), "I don't") == [line]
+}
+
+test "accents and optional marks don't stop a byline from having a name" {
+  (name, byline) = each(("Zoe", "ZOË"), ("דנה", "דָּנָה"), ("محمد", "مُحَمَّد"), ("जोया", "ज़ोया"))
+  expect not is_refused("byline: {byline}\nname: {name}", name)
+}
