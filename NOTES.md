@@ -1,7 +1,8 @@
 # Notes
 
 ## Open questions about the spec
-None.
+- Korean has spaces, but joins endings on to names, so the search has always treated it as a script
+  with none. It still does, so `byline: 민수진` makes `name: 민수` public. Should rule 16 cover it?
 
 ## Rules that must always hold
 1. Folding and nesting the sheets gives every page once, upright and in order.
@@ -23,6 +24,7 @@ None.
     nothing.
 14. A "continued" row names the piece that goes on below it, and is never on that piece's first page.
 15. Without `mark-continued: yes`, no page has a "continued" row, or leaves room for one.
+16. In a script with spaces, a byline makes a name public only by having it as whole words.
 
 ## Other rules
 - Each sheet is folded once, so it carries four pages.
@@ -63,7 +65,14 @@ None.
 - Only the last nine digits of a run are refused. So `contact: 07700 900123 / 0161 496 0000`, which
   is one run, doesn't stop the first number. Nor does `contact: 07700 900123 (6pm)`.
 - Only a letter ends a run of digits: a line break or a symbol doesn't. Digits of any script count.
-- A detail that's in its owner's byline, word for word, isn't private.
+- A detail that's in its owner's byline, word for word, isn't private. Case and accents don't matter
+  there, but vowel signs do: राजू (Raju) doesn't have राज (Raj).
+- In a byline, an apostrophe parts words only before a final s, as in "Don's", or after a single
+  letter, as in "O'Neill". "Don'll", "I'm" and "Ra'ed" are each one word. An invisible character parts
+  nothing, and a sign such as ™ or ² does.
+- A word of a byline that its owner's name doesn't spell is never taken for that name, or for their
+  contact. It's still taken for another member's: with `name: Don`, "don't" is refused unless Don's own
+  byline has it.
 - A part of a name isn't found across a space or punctuation, but is across an apostrophe or an
   invisible character. "O'Neill" has the parts Neill and ONeill, and "Marlowe-Singh" has Marlowe and
   Singh. "We'll" isn't Well. In a script with no spaces, a part is what the `name` has between its

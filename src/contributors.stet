@@ -56,10 +56,11 @@ pub fn Roster.add(edit self, id: Str, section: Section) {
   )
   @bylines[id] = Byline { text: chosen.value }
 
-  // What they've chosen to put in their byline isn't private. Initials that spell it don't count.
+  // What they've chosen to put in their byline isn't private. Initials that spell it don't count,
+  // and nor does a longer word.
   for detail in section.all("name") + section.all("contact") {
     if not phrases.has_words(chosen.value, detail.value) {
-      @private_details.add(detail.value, detail.line)
+      @private_details.add(detail.value, chosen.value, detail.line)
       if detail.key == "contact" {
         @private_details.add_numbers(detail.value, detail.line)
       } else {
@@ -109,7 +110,7 @@ pub fn Roster.check_printable(
 }
 
 // A byline is never refused. It can only have parts of other people's names, since the words in it
-// aren't parts of its owner's.
+// aren't taken for its owner's.
 pub fn Roster.parts_in_byline(self, byline: Str) -> List<Match> {
   @name_parts.find_all(phrases.words(byline))
 }

@@ -4,7 +4,7 @@ import unicode
 
 // Each phrase is kept as its words run together, so "O'Neill" matches "ONeill" and "O Neill".
 pub type Phrases {
-  ids: Map<Text, Int> = Map(),
+  details: Map<Text, List<Detail>> = Map(),
   with_initial: Set<Text> = Set(),
   longest: Int = 0,
   number_endings: Map<Text, Int> = Map(),
@@ -13,10 +13,15 @@ pub type Phrases {
 // `line` is the line of the text on which the phrase begins, from 1.
 pub data Match { id: Int, line: Int }
 
-// Words such as "Samira" and "Okafor", each with the ids of the names that have it.
-pub type NameParts { ids: Map<Text, Set<Int>> = Map(), longest: Int = 0 }
+// Words such as "Samira" and "Okafor", each with the names that have it.
+pub type NameParts { details: Map<Text, List<Detail>> = Map(), longest: Int = 0 }
 
-pub type Word { text: Text = "", line: Int, gap: Gap }
+// `own_words` are in its owner's byline, and are never taken for it, as "don't" isn't for Don.
+data Detail { id: Int, own_words: List<Text> }
+
+// To find more, the search goes by `text` and `gap`, and so may cut a reader's word into several.
+// `spelling` keeps the vowel signs that `text` drops, and `seen_gap` is the gap that a reader sees.
+pub type Word { text: Text = "", spelling: Text = "", line: Int, gap: Gap, seen_gap: Gap }
 
 // What's between a word and the one before. There's nothing in Chinese, say, or at a soft hyphen.
 type Gap = nothing | apostrophe | sign
@@ -28,14 +33,20 @@ const contraction_endings: List<Text> = ["t", "s", "d", "m", "ll", "re", "ve"]
 // A phone number's last nine digits are the same with a country code as without.
 const ending_digits = 9
 
+// An invisible character that Unicode has left unused. It marks a gap that only a reader sees.
+const seam = '\u{2065}'
+
+// These are the marks that a name may be written with or without, such as Hebrew's vowel points.
+const diacritics: List<Int> = unicode.property_ranges("Diacritic") else panic("it's a property")
+
 pub fn Phrases.new() -> Phrases { Phrases {} }
 
-pub fn Phrases.add(edit self, phrase: Str, id: Int) {
+pub fn Phrases.add(edit self, phrase: Str, byline: Str, id: Int) {
   parts = spellings(phrase)
   key = parts.join("")
   if parts.first() is some(first) and contraction_endings.has(first) { @with_initial.add(key) }
   @longest = max(@longest, key.size)
-  @ids[key] = id
+  @details.get_or_insert(key, []).push(Detail.new(phrase, byline, id))
 }
 
 // Adds the last digits of each long number in `contact`.
@@ -58,11 +69,13 @@ data Hit { id: Int, start: Int }
 fn Phrases.first_phrase(self, found: [Word]) -> Hit? {
   for start, first in found {
     var key = ""
-    for word in found[start..] {
+    for at, word in found[start..] {
       if key.size + word.text.size > @longest { break }
       key.add(word.text)
-      if @ids.get(key) is some(id) and (not first.ends_contraction() or @with_initial.has(key)) {
-        return Hit { id, start }
+      details = @details.get(key) else continue
+      if first.ends_contraction() and not @with_initial.has(key) { continue }
+      if details.last_where(each => each.is_meant(found, start, start + at + 1)) is some(detail) {
+        return Hit { id: detail.id, start }
       }
     }
   }
@@ -109,30 +122,32 @@ pub fn NameParts.new() -> NameParts { NameParts {} }
 
 // Adds the name's parts, but for those that its owner's byline has.
 pub fn NameParts.add(edit self, name: Str, byline: Str, id: Int) {
-  keys = parts_of(name)
-  for key in keys { @longest = max(@longest, key.size) }
-
-  var public = Set.of(parts_of(byline))
-  each_spelling(words(byline), @longest, (key, _) => public.add(key))
-  for key in keys {
-    if not public.has(key) { @ids.get_or_insert(key, Set()).add(id) }
+  for part in Set.of(parts_of(name)) {
+    if has_part(byline, part) { continue }
+    key = spellings(part).join("")
+    @longest = max(@longest, key.size)
+    @details.get_or_insert(key, []).push(Detail.new(part, byline, id))
   }
 }
 
 // Returns a match for each name that has a part, each time that the part is found.
 pub fn NameParts.find_all(self, found: [Word]) -> List<Match> {
   var matches = List<Match>()
-  each_spelling(found, @longest, (key, line) => {
-    if @ids.get(key) is some(ids) {
-      for id in ids { matches.push(Match { id, line }) }
+  each_spelling(found, @longest, (key, start, end) => {
+    details = @details.get(key) else return
+    for detail in details {
+      if detail.is_meant(found, start, end) {
+        matches.push(Match { id: detail.id, line: found[start].line })
+      }
     }
   })
 
   matches
 }
 
-// Visits each word, and each run of words that a reader would take for one, up to a size.
-fn each_spelling(found: [Word], longest: Int, visit: fn(Str, Int)) {
+// Visits each word, and each run of words that a reader would take for one, up to a size. It's
+// given with the indexes at which it starts and ends.
+fn each_spelling(found: [Word], longest: Int, visit: fn(Str, Int, Int)) {
   for start, first in found {
     if first.ends_contraction() { continue }
     var key = ""
@@ -140,16 +155,16 @@ fn each_spelling(found: [Word], longest: Int, visit: fn(Str, Int)) {
       if at > 0 and (word.gap == :sign or word.ends_contraction()) { break }
       if key.size + word.text.size > longest { break }
       key.add(word.text)
-      visit(key, first.line)
+      visit(key, start, start + at + 1)
     }
   }
 }
 
-// Returns the words of two letters or more. Both "ONeill" and "Neill" are parts of "O'Neill".
+// Returns the words of two letters or more. Both "O'Neill" and "Neill" are parts of "O'Neill".
 fn parts_of(name: Str) -> List<Text> {
   typed = unicode.split_where(name, char => role(char) == :sign)
     + unicode.split_where(name, char => role(char) is :sign | :apostrophe | :joiner)
-  typed.filter(part => letter_count(part) >= 2).map(part => spellings(part).join(""))
+  typed.filter(part => letter_count(part) >= 2).map(part => "{part}")
 }
 
 fn letter_count(word: Str) -> Int {
@@ -160,14 +175,105 @@ fn letter_count(word: Str) -> Int {
 
 fn Word.ends_contraction(self) -> Bool { @gap == :apostrophe and contraction_endings.has(@text) }
 
-// Whether `text` has the phrase word for word. Unlike `find`, this doesn't run words together.
+// A word that the phrase itself spells isn't kept, or the byline MaryJane would let "MaryJane Wu"
+// get past.
+fn Detail.new(phrase: Str, byline: Str, id: Int) -> Detail {
+  letters = run_together(words(phrase))
+  signed = whole_words(byline).map(whole => as_read(whole))
+  Detail { id, own_words: signed.filter(word => not spells(letters, word.replace("'", ""))) }
+}
+
+// Whether the word is among the letters, with no vowel sign added to its last.
+fn spells(letters: Str, word: Str) -> Bool {
+  letters.split_text(word)[1..].any(after => not begins_with(after, is_vowel_sign))
+}
+
+fn begins_with(text: Str, is_wanted: fn(Char) -> Bool) -> Bool {
+  text.decode_char(0) is some((first, _)) and is_wanted(first)
+}
+
+// Whether the match from `start` to `end` is clear of its owner's own words.
+fn Detail.is_meant(self, found: [Word], start: Int, end: Int) -> Bool {
+  for at in start..end {
+    if @own_words.any(word => is_in_whole_word(found, at, word)) { return false }
+  }
+
+  true
+}
+
+// This looks no further than the word could reach, however long the text's own word is.
+fn is_in_whole_word(found: [Word], at: Int, word: Str) -> Bool {
+  var start = at, end = at + 1
+  while not is_boundary(found, start) and end - start <= word.size { start -= 1 }
+  while not is_boundary(found, end) and end - start <= word.size { end += 1 }
+  as_read(found[start..end]) == word
+}
+
+// Whether `text` has the phrase word for word. Unlike `find`, this doesn't run words together, or
+// look inside them.
 pub fn has_words(text: Str, phrase: Str) -> Bool {
-  (found, wanted) = (spellings(text), spellings(phrase))
+  found = whole_words(text).map(whole => whole.map(word => word.spelling))
+  wanted = whole_words(phrase).map(whole => whole.map(word => word.spelling))
   for start in 0..found.size {
     if found[start..].first_items(wanted.size) == wanted { return true }
   }
 
   false
+}
+
+// A part is also there if it's run together, as "O'Neill" is in "ONeill".
+fn has_part(byline: Str, part: Str) -> Bool {
+  (found, wanted) = (words(byline), run_together(words(part)))
+  var is_found = has_words(byline, part)
+  each_spelling(found, wanted.size, (_, start, end) => {
+    is_whole = is_boundary(found, start) and is_boundary(found, end)
+    if is_whole and run_together(found[start..end]) == wanted { is_found = true }
+  })
+
+  is_found
+}
+
+// Returns the words as a reader sees them, each in the pieces that the search cuts it into.
+fn whole_words(text: Str) -> List<List<Word>> {
+  found = words(text)
+  var whole = List<List<Word>>()
+  for at, word in found {
+    if is_boundary(found, at) { whole.push([]) }
+    whole[whole.size - 1].push(word)
+  }
+
+  whole
+}
+
+// Whether a whole word begins or ends just before index `at`. Of the apostrophes inside a word,
+// only those in "Don's" and "O'Neill" part it, and not those in "don't", "I'm" or "Ra'ed".
+fn is_boundary(found: [Word], at: Int) -> Bool {
+  if is_apart(found, at) { return true }
+  (before, word) = (found[at - 1], found[at])
+  if word.seen_gap != :apostrophe { return false }
+  is_possessive = word.text == "s" and is_apart(found, at + 1)
+  follows_initial = before.text.char_count() == 1 and is_apart(found, at - 1)
+  is_possessive or (follows_initial and not contraction_endings.has(word.text))
+}
+
+fn is_apart(found: [Word], at: Int) -> Bool {
+  at == 0
+    or at == found.size
+    or found[at].seen_gap == :sign
+    or found[at - 1..=at].any(word => begins_with(word.text, is_unspaced))
+}
+
+fn run_together(pieces: [Word]) -> Text { pieces.map(piece => piece.spelling).join("") }
+
+// This keeps apostrophes, since "Ben'd" isn't "bend".
+fn as_read(pieces: [Word]) -> Text {
+  var word = ""
+  for at, piece in pieces {
+    if at > 0 and piece.seen_gap == :apostrophe { word.add("'") }
+    word.add(piece.spelling)
+  }
+
+  word
 }
 
 // Whether `text` has the phrase, or any word of it but an initial, even inside a longer word.
@@ -182,23 +288,38 @@ fn spellings(text: Str) -> List<Text> { words(text).map(word => word.text) }
 // no spaces, each character is a word.
 pub fn words(text: Str) -> List<Word> {
   var found = List<Word>(), is_in_word = false, gap: Gap = :sign, line = 1
+  var seen_gap: Gap = :sign
   for char in fold(set_signs_apart(text)).chars {
     if char == '\n' { line += 1 }
-    match role(char) {
+    kind = role(char)
+    match kind {
       :letter => {
-        if not is_in_word { found.push(Word { line, gap }) }
+        if not is_in_word { found.push(Word { line, gap, seen_gap }) }
         found[found.size - 1].text.push_char(char)
+        found[found.size - 1].spelling.push_char(char)
         (is_in_word, gap) = (true, :nothing)
       }
       :word => {
-        found.push(Word { text: "{char}", line, gap })
+        found.push(Word { text: "{char}", spelling: "{char}", line, gap, seen_gap })
         (is_in_word, gap) = (false, :nothing)
       }
-      :accent => {}
+      :accent => if seen_gap == :nothing and is_vowel_sign(char) {
+        found[found.size - 1].spelling.push_char(char)
+      }
       // One that doesn't follow a letter is a quotation mark.
       :apostrophe => (is_in_word, gap) = (false, if is_in_word { :apostrophe } else { :sign })
       :joiner => (is_in_word, gap) = (false, if gap == :nothing { :nothing } else { :sign })
       :sign => (is_in_word, gap) = (false, :sign)
+    }
+
+    seen_gap = match kind {
+      :letter | :word => :nothing
+      :accent | :joiner => if char == seam { :sign } else { seen_gap }
+      :apostrophe | :sign => if seen_gap == :nothing and looks_like_apostrophe(char) {
+        :apostrophe
+      } else {
+        :sign
+      }
     }
   }
 
@@ -211,6 +332,10 @@ fn set_signs_apart(text: Str) -> Text {
   var spaced = ""
   for char in text.chars {
     match role(char) {
+      :sign
+        if not char.is_space()
+          and not looks_like_letter(char)
+          and not looks_like_apostrophe(char) => spaced.add("{seam}{char}{seam}")
       :sign | :joiner if not char.is_space() => spaced.add("\u{200b}{char}\u{200b}")
       :apostrophe => spaced.add("'")  // Folding would turn ´ into a space.
       else => spaced.push_char(char)
@@ -231,16 +356,29 @@ type Role = letter | word | accent | apostrophe | joiner | sign
 fn role(char: Char) -> Role {
   if char is '\'' | '’' | 'ʼ' | '´' { return :apostrophe }
   if unicode.is_default_ignorable(char) { return :joiner }
-  is_unspaced =
-    unicode.char_width(char) == 2 or unicode.script(char) is :thai | :lao | :khmer | :myanmar
   match unicode.category(char) {
     :uppercase_letter | :lowercase_letter | :titlecase_letter | :other_letter
-      | :decimal_number => if is_unspaced { :word } else { :letter }
-    :nonspacing_mark | :enclosing_mark => if is_unspaced { :word } else { :accent }
+      | :decimal_number => if is_unspaced(char) { :word } else { :letter }
+    :nonspacing_mark | :enclosing_mark => if is_unspaced(char) { :word } else { :accent }
     // A vowel sign, as in Hindi. A name may end at one, since Bengali and others join endings on.
     :spacing_mark => :word
     // A narrow one is punctuation, as ʻ is, or is raised, as ᵃ is.
-    :modifier_letter => if is_unspaced { :word } else { :joiner }
+    :modifier_letter => if is_unspaced(char) { :word } else { :joiner }
     else => :sign
   }
 }
+
+fn is_unspaced(char: Char) -> Bool {
+  unicode.char_width(char) == 2 or unicode.script(char) is :thai | :lao | :khmer | :myanmar
+}
+
+// Whether it's a mark above or below a letter that makes another word, as in Raj and Raju in Hindi.
+fn is_vowel_sign(char: Char) -> Bool {
+  role(char) == :accent
+    and unicode.script(char) != :inherited
+    and not diacritics.chunks(2).any(range => range[0] <= Int(char) <= range[1])
+}
+
+fn looks_like_letter(sign: Char) -> Bool { sign is 'Ⓐ'..='ⓩ' | '🄰'..='🅉' }
+
+fn looks_like_apostrophe(sign: Char) -> Bool { sign is '\'' | '‘' | '`' | '′' | '＇' }

@@ -2,7 +2,7 @@ import unicode
 
 fn contains(text: Str, phrase: Str) -> Bool {
   var only = Phrases.new()
-  only.add(phrase, 0)
+  only.add(phrase, "", 0)
   only.find(words(text)) is not none
 }
 
