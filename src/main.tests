@@ -939,3 +939,12 @@ test "one member's name may be public while another's is guarded" with scenarios
       == printed([one_sheet, "check s.txt for part of the name on line 6: line 1"])
   })
 }
+
+test "an e-mail address is refused though its line has more" with scenarios {
+  with_issue(() => {
+    more = each(" (work)", ", 07700 900123", " (work), 07700 900123")
+    story = "Sam has work, for example.\nWrite to Sam@Example.org.\n"
+    expect run_with_sam("byline: Tempest\ncontact: sam@example.org{more}\n{sams_story}", story)
+      == refused_story(2, 6)
+  })
+}
