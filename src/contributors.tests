@@ -237,3 +237,59 @@ test "accents and optional marks don't stop a byline from having a name" {
   (name, byline) = each(("Zoe", "ZOË"), ("דנה", "דָּנָה"), ("محمد", "مُحَمَّد"), ("जोया", "ज़ोया"))
   expect not is_refused("byline: {byline}\nname: {name}", name)
 }
+
+table Address | text: Str {
+  plain       | "sam@example.org"
+  punctuated  | "s.o_k+zine-7@mail.example-club.co.uk"
+  accented    | "zoe\u{308}@café.fr"
+  hindi       | "अमित@डाक.भारत"
+  short       | "q@7"
+  hidden      | "kit\u{200b}@example.net"
+}
+
+// What may stand between an address and the rest of its line.
+table Divider | text: Str {
+  space       | " "
+  no_break    | "\u{a0}"
+  comma       | ","
+  slash       | "/"
+  label       | " or e-mail:"
+  note        | "(work)"
+  brackets    | "> <"
+  quotes      | "' '"
+  full_stop   | ". "
+  number      | ", 07700 900123;"
+}
+
+test "each address in a contact is a detail of that line, unless the byline has it" (
+  listed: [Address; 3],
+  dividers: [Divider; 4],
+  typed: Address,
+  signed: Address,
+) {
+  var contact = "try{dividers[3].text}"
+  for at, address in listed { contact.add("{address.text}{dividers[at].text}") }
+
+  (details, text) = ("byline: Ask {signed.text}\ncontact: {contact}me", "Write to {typed.text}.")
+  if listed.has(typed) and typed != signed {
+    expect parts_found(details, text) fails Problem {
+      message: "this text would print the private detail on line 3",
+      ..,
+    }
+  } else {
+    expect parts_found(details, text) == []
+  }
+
+  expect is_refused(details, "{contact}me")
+  expect is_refused(details, "+44 7700 900123") == dividers.has(:number)
+}
+
+test "less than an address isn't a detail" {
+  (contact, text) = each(
+    ("jo.sam@example.org (work)", "sam@example.org"),
+    ("sam@example.org.uk (work)", "sam@example.org"),
+    ("insta @canalkid", "canalkid"),
+    ("sam@ home", "Sam"),
+  )
+  expect not is_refused("byline: B\ncontact: {contact}", text)
+}
