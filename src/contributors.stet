@@ -63,6 +63,11 @@ pub fn Roster.add(edit self, id: Str, section: Section) {
       @private_details.add(detail.value, chosen.value, detail.line)
       if detail.key == "contact" {
         @private_details.add_numbers(detail.value, detail.line)
+        for address in phrases.email_addresses(detail.value) {
+          if not phrases.has_words(chosen.value, address) {
+            @private_details.add(address, chosen.value, detail.line)
+          }
+        }
       } else {
         @name_parts.add(detail.value, chosen.value, detail.line)
       }

@@ -56,6 +56,23 @@ pub fn Phrases.add_numbers(edit self, contact: Str, id: Int) {
   }
 }
 
+// Returns each @ that has the characters of an address on both sides, as far as those run.
+pub fn email_addresses(contact: Str) -> List<Text> {
+  var addresses = List<Text>()
+  parts = contact.split('@').list()
+  for at in 1..parts.size {
+    (_, user) = unicode.split_suffix_where(parts[at - 1], is_in_address)
+    (host, _) = unicode.split_prefix_where(parts[at], is_in_address)
+    if not user.is_empty() and not host.is_empty() { addresses.push("{user}@{host}") }
+  }
+
+  addresses
+}
+
+fn is_in_address(char: Char) -> Bool {
+  char is '.' | '_' | '+' | '-' or role(char) is not :sign | :apostrophe
+}
+
 // Returns whichever begins first: a phrase as whole words, or a number's ending.
 pub fn Phrases.find(self, found: [Word]) -> Match? {
   hits = [@first_phrase(found), @first_number(found)].filter_map(hit => hit)
