@@ -948,3 +948,18 @@ test "an e-mail address is refused though its line has more" with scenarios {
       == refused_story(2, 6)
   })
 }
+
+test "a name or an address in styled letters is found, and is printed as typed" with scenarios {
+  with_issue(() => {
+    story = "Love, ᴅᴏɴ\nLove, 🅓🅞🅝\nLove, 🅳🅾🅽\nA ᴅᴏɴᴋᴇʏ came.\nMx ᴡʜɪᴛʟᴏᴄᴋ\n"
+    expect run_with_sam("byline: Tempest\nname: Don Whitlock\n{sams_story}", story)
+      == printed([one_sheet, "check s.txt for part of the name on line 6: lines 1, 2, 3, 5"])
+    expect story.words().all(word => written("reading-copy.txt").contains(word))
+
+    expect run_with_sam("byline: Tempest\nname: Don\n{sams_story}", story) == refused_story(1, 6)
+    expect run_with_sam(
+      "byline: Tempest\ncontact: don@example.org\n{sams_story}",
+      "ᴅᴏɴ@ᴇxᴀᴍᴘʟᴇ.ᴏʀɢ",
+    ) == refused_story(1, 6)
+  })
+}
