@@ -293,3 +293,53 @@ test "less than an address isn't a detail" {
   )
   expect not is_refused("byline: B\ncontact: {contact}", text)
 }
+
+// Unicode has no small capital X.
+table Style      | alphabet: Str {
+  plain          | "abcdefghijklmnopqrstuvwxyz"
+  small_capitals | "ᴀʙᴄᴅᴇꜰɢʜɪᴊᴋʟᴍɴᴏᴘꞯʀꜱᴛᴜᴠᴡxʏᴢ"
+  filled_circles | "🅐🅑🅒🅓🅔🅕🅖🅗🅘🅙🅚🅛🅜🅝🅞🅟🅠🅡🅢🅣🅤🅥🅦🅧🅨🅩"
+  filled_squares | "🅰🅱🅲🅳🅴🅵🅶🅷🅸🅹🅺🅻🅼🅽🅾🅿🆀🆁🆂🆃🆄🆅🆆🆇🆈🆉"
+}
+
+fn Style.apply(self, text: Str) -> Text {
+  letters = @alphabet.char_list()
+  text.char_list()
+    .map(char => {
+      if char is 'a'..='z' { "{letters[Int(char) - Int('a')]}" } else { "{char}" }
+    })
+    .join("")
+}
+
+test "each styled letter is read as its own plain one, and as no other" {
+  (style, listed) = (each(Style.all), each(Style.plain.alphabet.char_list()))
+  refused = Style.plain.alphabet.char_list().filter(typed => {
+    is_refused("byline: B\nname: k{listed}7", style.apply("k{typed}7"))
+  })
+
+  expect refused == [listed]
+}
+
+fn verdict(details: Str, text: Str) -> List<Int>? {
+  parts_found(details, text) catch _ { none }
+}
+
+test "the style of a byline, a detail or a text changes no refusal or warning" {
+  styles = [each(Style.all), each(Style.all), each(Style.all)]
+  for byline in ["tempest", "don", "don's diary", "don't tell mum", "donald"] {
+    for (key, detail) in [("name", "don"), ("name", "don wu"), ("contact", "don@zine.org (work)")] {
+      styled = "byline: {styles[0].apply(byline)}\n{key}: {styles[1].apply(detail)}"
+      for text in ["love, don", "a donkey", "i don't", "mx wu's", "don wu", "don@zine.org"] {
+        expect verdict(styled, styles[2].apply(text))
+          == verdict("byline: {byline}\n{key}: {detail}", text)
+      }
+    }
+  }
+}
+
+test "a name is read the same with its styles mixed, or with a letter shown as an emoji" {
+  signature =
+    "{each(Style.all).apply("d")}{each("o", "ᴏ", "🅾\u{fe0f}")}{each(Style.all).apply("n")}"
+  expect is_refused("byline: B\nname: Don", signature)
+  expect not is_refused("byline: {signature}\nname: Don", "{signature}, or Don")
+}
