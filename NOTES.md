@@ -62,6 +62,8 @@
   script with no spaces, such as Chinese or Thai, they're matched anywhere. A match may begin or end
   at a vowel sign, as in Hindi or Bengali, but doesn't borrow the end of a contraction: "can't. I'm"
   isn't Tim.
+- Styled letters count as plain ones in a byline, a `name` and a `contact` too, so `byline: ᴅᴏɴ` has
+  Don. A filled letter beside a name in other letters doesn't hide it: "Don🅰" is still Don.
 - An e-mail address's letters may be of any script, and an invisible character doesn't end it. A
   handle such as `@canalkid` isn't an address, so it's guarded only as its whole line.
 - Only the last nine digits of a run are refused. So `contact: 07700 900123 / 0161 496 0000`, which

@@ -33,6 +33,9 @@ const contraction_endings: List<Text> = ["t", "s", "d", "m", "ll", "re", "ve"]
 // A phone number's last nine digits are the same with a country code as without.
 const ending_digits = 9
 
+// From A to Z. Unicode has no small capital X, so people type a small x.
+const small_capitals: List<Char> = "ᴀʙᴄᴅᴇꜰɢʜɪᴊᴋʟᴍɴᴏᴘꞯʀꜱᴛᴜᴠᴡxʏᴢ".char_list()
+
 // An invisible character that Unicode has left unused. It marks a gap that only a reader sees.
 const seam = '\u{2065}'
 
@@ -196,8 +199,8 @@ fn Word.ends_contraction(self) -> Bool { @gap == :apostrophe and contraction_end
 // get past.
 fn Detail.new(phrase: Str, byline: Str, id: Int) -> Detail {
   letters = run_together(words(phrase))
-  signed = whole_words(byline).map(whole => as_read(whole))
-  Detail { id, own_words: signed.filter(word => not spells(letters, word.replace("'", ""))) }
+  own_words = whole_words(byline).filter(word => not spells(letters, word.replace("'", "")))
+  Detail { id, own_words }
 }
 
 // Whether the word is among the letters, with no vowel sign added to its last.
@@ -229,8 +232,7 @@ fn is_in_whole_word(found: [Word], at: Int, word: Str) -> Bool {
 // Whether `text` has the phrase word for word. Unlike `find`, this doesn't run words together, or
 // look inside them.
 pub fn has_words(text: Str, phrase: Str) -> Bool {
-  found = whole_words(text).map(whole => whole.map(word => word.spelling))
-  wanted = whole_words(phrase).map(whole => whole.map(word => word.spelling))
+  (found, wanted) = (whole_words(text), whole_words(phrase))
   for start in 0..found.size {
     if found[start..].first_items(wanted.size) == wanted { return true }
   }
@@ -250,13 +252,15 @@ fn has_part(byline: Str, part: Str) -> Bool {
   is_found
 }
 
-// Returns the words as a reader sees them, each in the pieces that the search cuts it into.
-fn whole_words(text: Str) -> List<List<Word>> {
+// Returns the words as a reader sees them, however the search cuts them up.
+fn whole_words(text: Str) -> List<Text> {
   found = words(text)
-  var whole = List<List<Word>>()
-  for at, word in found {
-    if is_boundary(found, at) { whole.push([]) }
-    whole[whole.size - 1].push(word)
+  var whole = List<Text>(), start = 0
+  for end in 1..=found.size {
+    if is_boundary(found, end) {
+      whole.push(as_read(found[start..end]))
+      start = end
+    }
   }
 
   whole
@@ -306,7 +310,8 @@ fn spellings(text: Str) -> List<Text> { words(text).map(word => word.text) }
 pub fn words(text: Str) -> List<Word> {
   var found = List<Word>(), is_in_word = false, gap: Gap = :sign, line = 1
   var seen_gap: Gap = :sign
-  for char in fold(set_signs_apart(text)).chars {
+  for styled in fold(set_signs_apart(text)).chars {
+    char = unstyled(styled)
     if char == '\n' { line += 1 }
     kind = role(char)
     match kind {
@@ -345,10 +350,15 @@ pub fn words(text: Str) -> List<Word> {
 
 // Folding turns some signs, such as ¹ and ™, into digits and letters. Those mustn't join the word
 // before, but they're kept, since a name can be written in them. Zero-width spaces leave no gap.
+// A run of filled letters is set apart too, since one beside a name may be just an ornament.
 fn set_signs_apart(text: Str) -> Text {
-  var spaced = ""
+  var spaced = "", was_filled = false
   for char in text.chars {
     match role(char) {
+      :letter if is_filled(char) != was_filled => {
+        spaced.add("\u{200b}{char}")
+        was_filled = is_filled(char)
+      }
       :sign
         if not char.is_space()
           and not looks_like_letter(char)
@@ -367,12 +377,27 @@ fn fold(text: Str) -> Text {
   text_search.fold(unicode.fold_full(unicode.nfkd(text))).replace("þ", "th")
 }
 
+// Folding leaves small capitals and filled letters as they are.
+fn unstyled(char: Char) -> Char {
+  place = match char {
+    '🅐'..='🅩' => Int(char) - Int('🅐')
+    '🅰'..='🆉' => Int(char) - Int('🅰')
+    '\u{0}'..='\u{7f}' => return char
+    else => small_capitals.find(char) else return char
+  }
+
+  Char(u8('a' + place))
+}
+
+fn is_filled(char: Char) -> Bool { char is '🅐'..='🅩' | '🅰'..='🆉' }
+
 // A joiner ends a word, as a sign does, but leaves no gap.
 type Role = letter | word | accent | apostrophe | joiner | sign
 
 fn role(char: Char) -> Role {
   if char is '\'' | '’' | 'ʼ' | '´' { return :apostrophe }
   if unicode.is_default_ignorable(char) { return :joiner }
+  if is_filled(char) { return :letter }
   match unicode.category(char) {
     :uppercase_letter | :lowercase_letter | :titlecase_letter | :other_letter
       | :decimal_number => if is_unspaced(char) { :word } else { :letter }
