@@ -963,3 +963,27 @@ test "a name or an address in styled letters is found, and is printed as typed" 
     ) == refused_story(1, 6)
   })
 }
+
+test "short words aren't cut in two when the spaces aren't plain ones" with scenarios {
+  with_issue(() => {
+    space = each("\u{a0}", "\u{2003}", "\u{2009}")
+    rows = [
+      "I walked past the door three times before I went in and",
+      "the first time I was early.",
+    ]
+    story = List.filled(24, rows.join(" ")).join(" ").replace(" ", space)
+    expect run_with_sam("byline: Tempest\n{sams_story}", story)
+      == printed(["8 pages on 2 sheets", three_blank])
+    expect rows_of_page(3)[3] == rows[0].replace(" ", space)
+  })
+}
+
+test "a no-break space at the end of a line doesn't split a stanza" with scenarios {
+  with_issue(() => {
+    line = "It knows what your mum called me, and what she says to you"
+    poem = "{line}{each("\u{a0}", " \u{a0}")}\n{"la\n".repeat(34)}"
+    expect run_with_sam("byline: Tempest\n{sams_story.replace("story", "poem")}", poem)
+      == printed([one_sheet])
+    expect rows_of_page(3)[3..5] == [line, "la"]
+  })
+}
