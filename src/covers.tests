@@ -16,3 +16,9 @@ test "a cover that doesn't fit is refused" {
   expect front(Cover { title: "T", subtitle: long, back: none }, small) fails Problem { .. }
   expect back(Cover { title: "T", subtitle: none, back: long }, small) fails Problem { .. }
 }
+
+test "a banner's rows may end at any kind of space" {
+  title = "Canal{each("\u{a0}", "\u{2003}", "\u{3000}")}Crumbs"
+  expect inked(front(Cover { title, subtitle: none, back: none }, small))
+    == ["banner Canal", "banner Crumbs"]
+}

@@ -152,3 +152,28 @@ test "a story opens with two rows of its first paragraph, or its only row" {
 test "an opening is counted after wrapping" {
   expect opening_rows(titled("The last tram to Bury", :poem("this line is too wide")), small) == 5
 }
+
+table Unseen | text: Str {
+  plain      | " "
+  tab        | "\t"
+  no_break   | "\u{a0}"
+  figure     | "\u{2007}"
+  thin       | "\u{2009}"
+  wide       | "\u{3000}"
+}
+
+type Ending = List<Unseen> where it.size <= 4
+type Width = Int where 1 <= it <= 18
+
+// A web page may leave a zero-width space among or after the others.
+test "spaces at the ends of lines of verse never change the pages" (lines: List<(Width, Ending)>) {
+  (before, after) = each(("", ""), ("\u{200b}", ""), ("", "\u{200b}"))
+  var bare = "la\n", spaced = "la\n"
+  for (width, ending) in lines {
+    line = "so much depends on"[..width].trim_end()
+    bare.add("{line}{before}{after}\n")
+    spaced.add("{line}{before}{ending.map(space => space.text).join("")}{after}\n")
+  }
+
+  expect set(:ordinary, :poem(spaced)) == set(:ordinary, :poem(bare))
+}
