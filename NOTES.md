@@ -25,6 +25,7 @@
 14. A "continued" row names the piece that goes on below it, and is never on that piece's first page.
 15. Without `mark-continued: yes`, no page has a "continued" row, or leaves room for one.
 16. In a script with spaces, a byline makes a name public only by having it as whole words.
+17. Spaces that can't be seen at the end of a line of verse never change the pages.
 
 ## Other rules
 - Each sheet is folded once, so it carries four pages.
@@ -38,6 +39,10 @@
   that follows a title on its own, or that has the rest of a very long heading, gets the row too.
 - A line of verse that's too wide continues on indented lines. A word that's wider than the page is
   broken with no hyphen. Tab stops in verse are four columns apart.
+- A space is any character that Unicode calls white space. A zero-width space or an empty braille cell
+  isn't one, so no row ends at it, but spaces are dropped from before it at the end of a line of verse.
+- Inside a row, spaces other than plain ones are printed as typed. So is an indent of them, unless it
+  would have a row to itself, or cut a word that fits without it. Then it's dropped.
 - Each line of text on a sheet asks for its own spacing to be kept, as the drawing's root does.
 - A line of only spaces and invisible characters is blank. Several in a row count as one.
 - A text spread that fits on its left page gets a picture space on its right. That isn't a listed

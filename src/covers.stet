@@ -24,7 +24,7 @@ pub fn front(cover: Cover, grid: Grid) -> Page {
   proof spacing_adds_no_letters(large)
   prove line_letters(subtitle) == letters(cover.subtitle else "")
   is_banner = banner.size + subtitle.size <= grid.rows
-    and cover.title.words().all(word => unicode.display_width(word) <= columns)
+    and unicode.words(cover.title).all(word => unicode.display_width(word) <= columns)
   title = if is_banner { banner } else { prose_lines(cover.title, :bold, grid.columns) }
   centred(title + subtitle, grid, "the title and subtitle don't fit on the front cover")
 }

@@ -60,7 +60,7 @@ pub fn unprintable(text: Str) -> Text? {
 // Whether there's nothing to see. Web pages and phone apps put invisible characters on empty lines.
 pub fn looks_blank(text: Str) -> Bool { text.char_list().all(char => is_invisible(char)) }
 
-fn is_invisible(char: Char) -> Bool {
+pub fn is_invisible(char: Char) -> Bool {
   char.is_space() or unicode.is_default_ignorable(char) or char == empty_braille_cell
 }
 

@@ -190,10 +190,11 @@ fn verse_lines(typed: [Text], columns: wrap.Columns) -> List<Line> {
 
   // If no line is too wide, each has one row, with its indent and its spacing.
   claim if every line in typed {
-    unicode.display_width(wrap.expand_tabs(line).trim_end()) <= columns
+    unicode.display_width(wrap.without_end_spaces(wrap.expand_tabs(line))) <= columns
   } {
-    result.size == typed.size
-      and every at, line in typed { result[at].text == wrap.expand_tabs(line).trim_end() }
+    result.size == typed.size and every at, line in typed {
+      result[at].text == wrap.without_end_spaces(wrap.expand_tabs(line))
+    }
   }
 
   wrapped = typed.flat_map(line => wrap.verse(wrap.expand_tabs(line), columns))

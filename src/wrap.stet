@@ -1,12 +1,13 @@
 // Breaks fixed-width text into lines. A wide character, such as most emoji, takes two columns.
 import unicode
+import ./sections
 
 // A line has to hold the widest character.
 pub type Columns = Int where it >= 2
 
 const hanging_indent = 2
 
-// Wraps running text. Any run of spaces or line breaks in it counts as one space.
+// Wraps running text. Any run of plain spaces or line breaks in it counts as one space.
 pub fn prose(text: Str, columns: Columns) -> List<Text> {
   claim all_letters(result) == letters(text)
 
@@ -19,17 +20,23 @@ pub fn prose(text: Str, columns: Columns) -> List<Text> {
 pub fn verse(line: Str, columns: Columns) -> List<Text> {
   require columns >= 6
   claim all_letters(result) == letters(line)
-  claim if unicode.display_width(line.trim_end()) <= columns {
-    result.size == 1 and result[0] == line.trim_end()
+  claim if unicode.display_width(without_end_spaces(line)) <= columns {
+    result.size == 1 and result[0] == without_end_spaces(line)
   }
 
-  typed = line.trim_end()
-  proof trimming_keeps_letters(line)
+  typed = without_end_spaces(line)
   if unicode.display_width(typed) <= columns { return [typed] }
 
   words = typed.trim_start()
   indent = min(typed.size - words.size, columns / 3)
   break_lines(words, columns, indent, indent + hanging_indent)
+}
+
+// Drops the spaces after the last thing that can be seen. Other invisible characters there are
+// kept, since one may be part of an emoji.
+pub fn without_end_spaces(line: Str) -> Text {
+  (seen, unseen) = unicode.split_suffix_where(line, sections.is_invisible)
+  seen + unicode.words(unseen).join("")
 }
 
 // Replaces each tab with spaces up to the next multiple of four columns.
@@ -61,7 +68,7 @@ pub fn expand_tabs(line: Str) -> Text {
 fn break_lines(text: Str, columns: Int, first_indent: Int, later_indent: Int) -> List<Text> {
   claim all_letters(result) == letters(text)
 
-  var lines = List<Text>(), rest = text
+  var lines = List<Text>(), rest = without_crowding_spaces(text, columns - first_indent)
   while not rest.is_empty() {
     invariant all_letters(lines) + letters(rest) == letters(text)
 
@@ -72,21 +79,47 @@ fn break_lines(text: Str, columns: Int, first_indent: Int, later_indent: Int) ->
     proof spaces_have_no_letters(" ".repeat(indent))
     proof trimming_keeps_letters(line)
     proof trimming_keeps_letters(after)
-    lines.push(" ".repeat(indent) + line.trim_end())
-    rest = after.trim_start()
+    lines.push(" ".repeat(indent) + trim_end(line))
+    rest = trim_start(after)
   }
 
   lines
 }
 
-// Returns the size of the first line in bytes. It ends at a space, unless one word fills the line.
+// Text may be indented with other spaces than plain ones. They're dropped if they'd have a line to
+// themselves, or would cut a word that fits without them.
+fn without_crowding_spaces(text: Str, columns: Int) -> Str {
+  words = trim_start(text)
+  if words.size == text.size { return text }
+  (word, _) = unicode.split_prefix_where(words, char => not char.is_space())
+  least = if unicode.display_width(word) <= columns {
+    word
+  } else {
+    unicode.first_graphemes(word, 1)
+  }
+
+  first = text[..text.size - words.size + least.size]
+  if not word.is_empty() and unicode.display_width(first) <= columns { text } else { words }
+}
+
+// Returns the size of the first line in bytes, which may include spaces that overhang its end. It
+// ends at a no-break space only if it has no other, and inside a word only if that fills the line.
 fn line_end(text: Str, columns: Columns) -> Int {
-  var end = 0, width = 0, last_space: Int? = none
+  var end = 0, width = 0, has_word = false, last_space: Int? = none, last_no_break: Int? = none
   for grapheme in unicode.graphemes(text) {
-    if grapheme == " " { last_space = end }
     width += unicode.display_width(grapheme)
-    if width > columns {
-      return last_space else if end > 0 { end } else { first_char_size(text) }
+    if not trim_start(grapheme).is_empty() {
+      if width > columns {
+        return last_space else last_no_break else if end > 0 { end } else { first_char_size(text) }
+      }
+
+      has_word = true
+    } else if has_word {
+      if grapheme is "\u{a0}" | "\u{2007}" | "\u{202f}" {
+        last_no_break = end
+      } else {
+        last_space = end
+      }
     }
 
     end += grapheme.size
@@ -94,6 +127,11 @@ fn line_end(text: Str, columns: Columns) -> Int {
 
   end
 }
+
+// Unlike a Str's own methods, these two know every kind of space.
+fn trim_start(text: Str) -> Str { unicode.split_prefix_where(text, char => char.is_space()).1 }
+
+fn trim_end(text: Str) -> Str { unicode.split_suffix_where(text, char => char.is_space()).0 }
 
 // A cluster of joined characters can be wider than a line, and then it has to be taken apart.
 fn first_char_size(text: Str) -> Int {

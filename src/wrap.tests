@@ -30,6 +30,8 @@ table Fragment | text: Str {
   long_word    | "Llanfairpwllgwyngyll"
   space        | " "
   spaces       | "      "
+  no_break     | "\u{a0}"
+  wide_spaces  | "\u{3000}\u{3000}\u{3000}"
   wide         | "語"
   accent       | "\u{308}"
   flag         | "🏳️‍⚧️"
@@ -41,7 +43,8 @@ test "no line is too wide, and only spaces are lost" (fragments: List<Fragment>,
   columns = 6 + Int(extra) % 12
   for lines in [prose(text, columns), verse(text, columns)] {
     expect lines.all(line => unicode.display_width(line) <= columns)
-    expect lines.join("").replace(" ", "") == text.replace(" ", "")
+    expect unicode.words(lines.join("")).join("") == unicode.words(text).join("")
+    expect lines.all(line => not sections.looks_blank(line)) or sections.looks_blank(text)
   }
 }
 
