@@ -987,3 +987,22 @@ test "a no-break space at the end of a line doesn't split a stanza" with scenari
     expect rows_of_page(3)[3..5] == [line, "la"]
   })
 }
+
+test "a story from a word processor has a paragraph for each line" with scenarios {
+  with_issue(() => {
+    tram = "We met on the towpath after the last tram had gone, and for a long while neither of us said anything."
+    talk = "{"\"Hi,\" she said.\n\"Hello.\"\n".repeat(8)}\"Hi,\" she said.\n"
+    expect run_with_sam("byline: Tempest\n{sams_story}", "{tram}\n{talk}")
+      == printed(["8 pages on 2 sheets", three_blank])
+    expect rows_of_page(3)[5..9] == ["", "\"Hi,\" she said.", "", "\"Hello.\""]
+
+    // With "bus", the line has just 100 characters.
+    bus = "    {tram.replace("tram", "bus")}  \n{talk}\n{tram}\n\"Bye.\"\n"
+    expect run_with_sam("byline: Tempest\n{sams_story}", bus) == printed([one_sheet])
+
+    signed = "{tram}\n{talk}Love, Don\n"
+    expect run_with_sam("byline: Tempest\nname: Don\n{sams_story}", signed) == refused_story(19, 6)
+    expect warnings_in(run_with_sam("byline: Tempest\nname: Don Wu\n{sams_story}", signed))
+      == ["check s.txt for part of the name on line 6: line 19"]
+  })
+}
