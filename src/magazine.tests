@@ -264,7 +264,16 @@ test "equal spreads and refrains are each placed well, as the contents list rewr
 type Few = Int where 1 <= it <= 3
 type Groups = List<Count> where 1 <= it.size <= 3
 type Tall = Int where 1 <= it <= 32
-type Form = story(Groups) | poem(Groups) | haiku(Few) | small(Tall, caption: Bool) | full | spread
+
+type Form =
+  | story(Groups)
+  | pasted(Groups)
+  | poem(Groups)
+  | haiku(Few)
+  | small(Tall, caption: Bool)
+  | full
+  | spread
+
 data Item { form: Form, title_words: Few, starts_page: Bool, is_wide: Bool }
 type Items = List<Item> where 1 <= it.size <= 14
 
@@ -273,6 +282,7 @@ fn Item.piece(self, id: Int) -> Piece {
   tail = if @is_wide { " and so on and on" } else { "" }
   body: Body = match @form {
     :story(sizes) => :story(numbered(id, sizes, tail))
+    :pasted(sizes) => :story(numbered(id, sizes, tail.repeat(6)))
     :poem(sizes) => :poem(numbered(id, sizes, tail))
     :haiku(size) => :poem(numbered(id, [size], ""))
     :small(height, caption) => :picture(if caption { "c{id}{tail}" } else { none }, height)
@@ -313,7 +323,15 @@ fn model_groups(listed: Piece, grid: Grid) -> List<List<Text>> {
   title = listed.title else panic("it has a title")
   head = wrap.prose(title, grid.columns)
   [head] + match listed.body {
-    :story(body) => body.split_text("\n\n").map(group => wrap.prose(group, grid.columns))
+    :story(body) => body.split_text("\n\n").flat_map(group => {
+      parts: List<Str> = if group.lines().any(line => line.size > 100) {
+        group.lines()
+      } else {
+        [group]
+      }
+
+      parts.map(part => wrap.prose(part, grid.columns))
+    })
     :poem(body) => body.split_text("\n\n").map(group => {
       group.lines().flat_map(line => wrap.verse(line, grid.columns))
     })
@@ -339,7 +357,7 @@ fn model(items: [Item], front: Int, is_marked: Bool, grid: Grid) -> List<Leaf>? 
     groups = model_groups(listed, grid)
     whole = groups.sum(group => group.size) + groups.size - 1
     is_picture = listed.body is :picture(_, _)
-    is_story = item.form is :story(_)
+    is_story = listed.body is :story(_)
     if is_picture and whole > grid.rows { return none }
 
     least = groups.map(group => if is_story or group.size > grid.rows {

@@ -177,3 +177,36 @@ test "spaces at the ends of lines of verse never change the pages" (lines: List<
 
   expect set(:ordinary, :poem(spaced)) == set(:ordinary, :poem(bare))
 }
+
+// These take one to three bytes, and one or two columns.
+table Script | letter: Str {
+  latin      | "a"
+  accented   | "é"
+  wide       | "語"
+}
+
+table Length | characters: Int {
+  short      | 3
+  longest    | 100
+  too_long   | 101
+  paragraph  | 250
+}
+
+data Typed { script: Script, length: Length, before: Ending, after: Ending }
+type Group = List<Typed> where 1 <= it.size <= 4
+
+fn Typed.text(self) -> Text {
+  (before, after) = (@before.map(space => space.text), @after.map(space => space.text))
+  "{before.join("")}I {@script.letter.repeat(@length.characters - 2)}{after.join("")}"
+}
+
+test "a group's lines are paragraphs just when one has over 100 characters" (story: List<Group>) {
+  // Each paragraph is put on one line of its own, between blank lines.
+  parted = story.map(group => {
+    is_parted = group.any(line => line.length is :too_long | :paragraph)
+    group.map(line => line.text()).join(if is_parted { "\n\n" } else { " " })
+  })
+
+  typed = story.map(group => group.map(line => line.text()).join("\n"))
+  expect set(:ordinary, :story(typed.join("\n\n"))) == set(:ordinary, :story(parted.join("\n\n")))
+}
