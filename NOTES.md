@@ -43,6 +43,8 @@
   isn't one, so no row ends at it, but spaces are dropped from before it at the end of a line of verse.
 - Inside a row, spaces other than plain ones are printed as typed. So is an indent of them, unless it
   would have a row to itself, or cut a word that fits without it. Then it's dropped.
+- A story's limit of 100 characters counts Unicode's characters, and not bytes or columns. So a wide
+  one counts once, and a vowel sign or a separately typed accent counts too.
 - Each line of text on a sheet asks for its own spacing to be kept, as the drawing's root does.
 - A line of only spaces and invisible characters is blank. Several in a row count as one.
 - A text spread that fits on its left page gets a picture space on its right. That isn't a listed

@@ -11,6 +11,9 @@ import ./zine { Millimetres, Piece }
 
 const min_picture_rows = 3
 
+// In characters. A longer line of a story is taken to be a word processor's whole paragraph.
+const max_typed_line = 100
+
 // The piece begins on row `top`, and the rows above that are left empty. So is the `headroom` on
 // its later pages, unless it's a spread or a filler.
 pub fn piece_pages(piece: Piece, grid: Grid, top: Size = 0, headroom: Size = 0) -> List<Page> {
@@ -153,19 +156,20 @@ fn paragraphs(text: Str, grid: Grid) -> List<Block> {
   claim line_letters(block_lines(result)) == text_letters(text)
   claim every block in result { not block.is_kept_together }
 
-  blocks = groups(text).map(typed => Block {
-    lines: prose_lines(typed.join(" "), :plain, grid.columns),
-    is_kept_together: false,
-  })
+  groups(text).flat_map(typed => group_paragraphs(typed, grid))
+}
 
-  prove every at, typed in typed_groups(text) {
-    line_letters(blocks[at].lines) == all_letters(typed)
-  } by {
-    wrap.joining_keeps_letters(typed, " ")
+// Lines are run together, unless one is so long that each has to be a paragraph.
+fn group_paragraphs(typed: [Text], grid: Grid) -> List<Block> {
+  if typed.any(line => unicode.trim(line).char_count() > max_typed_line) {
+    typed.map(line => paragraph(line, grid))
+  } else {
+    [paragraph(typed.join(" "), grid)]
   }
+}
 
-  proof blocks_have_the_text(blocks, text)
-  blocks
+fn paragraph(text: Str, grid: Grid) -> Block {
+  Block { lines: prose_lines(text, :plain, grid.columns), is_kept_together: false }
 }
 
 pub fn stanzas(text: Str, grid: Grid) -> List<Block> {
