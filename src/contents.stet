@@ -13,16 +13,19 @@ pub fn pages(entries: [Entry], grid: Grid) -> List<Page> {
 
   // After its heading, the list has each title, page number and byline in turn, and nothing else.
   claim undotted(all_lines(result))
-    == "Contents".bytes + entries.flat_map(entry => entry_letters(entry))
+    == letters("Contents") + entries.flat_map(entry => entry_letters(entry))
 
   // Titles stop short of the widest page number by a space, a dot and a space.
   number_columns = "{entries.map(entry => entry.page).max() else 0}".size + 3
+  proof wrap.ascii_letters("Contents")
   var blocks: List<Block> = [
     Block { lines: [Line { text: "Contents", style: :bold }], is_kept_together: true },
   ]
+  prove without_dots(letters("Contents")) == letters("Contents")
+  prove line_letters(block_lines(blocks)) == letters("Contents")
   for done, entry in entries {
     invariant undotted(block_lines(blocks))
-      == "Contents".bytes + entries[..done].flat_map(each => entry_letters(each))
+      == letters("Contents") + entries[..done].flat_map(each => entry_letters(each))
 
     lines = entry_lines(entry, grid.columns - number_columns, grid.columns)
     blocks.push(Block { lines, is_kept_together: true })
@@ -44,36 +47,42 @@ fn entry_lines(entry: Entry, title_columns: wrap.Columns, columns: Int) -> List<
   padded = unicode.pad_end("{last.text} ", columns - number.size, '.')
   proof leader_is_left_out(last.text, padded, entry.page)
   last.text = padded + number
-  proof last_line_grew(title, lines, signed_decimal(entry.page))
+  proof last_line_grew(title, lines, letters(signed_decimal(entry.page)))
 
   lines + prose_lines(entry.credit, :italic, title_columns)
 }
 
 // The lines' letters, without the dots that lead from a title to its number.
-pub spec fn undotted(lines: [Line]) -> [u8] { without_dots(line_letters(lines)) }
+pub spec fn undotted(lines: [Line]) -> [Int] { without_dots(line_letters(lines)) }
 
-pub spec fn without_dots(text: [u8]) -> [u8] { text.filter(byte => byte != '.') }
+pub spec fn without_dots(text: [Int]) -> [Int] { text.filter(code => code != '.') }
 
-pub spec fn entry_letters(entry: Entry) -> [u8] {
+pub spec fn entry_letters(entry: Entry) -> [Int] {
   without_dots(letters(entry.title))
-    + signed_decimal(entry.page)
+    + letters(signed_decimal(entry.page))
     + without_dots(letters(entry.credit))
 }
 
 proof fn leader_is_left_out(title: [u8], padded: [u8], page: Int) {
-  require padded.starts_with(title),
+  require is_utf8(title),
+    padded.starts_with(title),
     every byte in padded[title.size..] { byte == '.' or byte == ' ' }
   claim without_dots(letters(padded + (" ".bytes + signed_decimal(page))))
-    == without_dots(letters(title)) + signed_decimal(page)
+    == without_dots(letters(title)) + letters(signed_decimal(page))
 
-  prove padded == title + padded[title.size..]
-  prove without_dots(letters(padded[title.size..])) == []
-  prove every byte in signed_decimal(page) { byte is '-' | '0'..='9' }
-  prove letters(signed_decimal(page)) == signed_decimal(page)
-  prove without_dots(signed_decimal(page)) == signed_decimal(page)
+  spec leader: [u8] = padded[title.size..] + " ".bytes
+  spec digits = signed_decimal(page)
+  prove padded + (" ".bytes + digits) == title + (leader + digits)
+  prove every byte in digits { byte is '-' | '0'..='9' }
+  wrap.ascii_letters(leader)
+  wrap.ascii_letters(digits)
+  wrap.letters_add_up(leader, digits)
+  wrap.letters_add_up(title, leader + digits)
+  prove without_dots(letters(leader)) == []
+  prove without_dots(letters(digits)) == letters(digits)
 }
 
-proof fn last_line_grew(before: [Line], after: [Line], added: [u8]) {
+proof fn last_line_grew(before: [Line], after: [Line], added: [Int]) {
   spec last = before.size - 1
 
   require before.size == after.size, last >= 0, before[..last] == after[..last]

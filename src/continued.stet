@@ -42,6 +42,7 @@ fn row(title: Str, grid: Grid) -> Line {
 
   proof wrap.words_have_all_letters(title)
   proof wrap.joining_keeps_letters(title.word_list(), " ")
+  proof wrap.letters_add_up(title.word_list().join(" "), " (continued)")
   named = "{title.words().list().join(" ")} (continued)"
   text: Text = if unicode.display_width(named) <= grid.columns { named } else { "(continued)" }
   Line { text, style: :italic }
@@ -72,5 +73,5 @@ spec fn has_mark(page: Page, unmarked: Page, title: Str) -> Bool {
 
 // Spaces aren't compared.
 spec fn names(line: Line, title: Str) -> Bool {
-  line.text == "(continued)" or letters(line.text) == letters(title) + "(continued)".bytes
+  line.text == "(continued)" or letters(line.text) == letters(title) + letters("(continued)")
 }

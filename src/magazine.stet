@@ -263,13 +263,13 @@ spec fn listed_pieces(zine: Zine) -> [Piece] { zine.pieces.filter(piece => piece
 spec fn is_contents_of(listed: [Piece], starts: [Int], pages: [Page]) -> Bool {
   listed.size == starts.size
     and contents.undotted(flow.all_lines(pages))
-      == "Contents".bytes
+      == wrap.letters("Contents")
         + range_list(0, listed.size).flat_map(at => entry_for(listed[at], starts[at]))
 }
 
-spec fn entry_for(piece: Piece, start: Int) -> [u8] {
+spec fn entry_for(piece: Piece, start: Int) -> [Int] {
   contents.without_dots(wrap.letters(piece.title else ""))
-    + signed_decimal(start)
+    + wrap.letters(signed_decimal(start))
     + contents.without_dots(typeset.credit_letters(piece))
 }
 

@@ -123,6 +123,8 @@ pub fn heading(piece: Piece, grid: Grid) -> List<Line> {
 
 fn lowered(lines: [Line], top: Size) -> List<Line> {
   claim line_letters(result) == line_letters(lines) and inked(result) == inked(lines)
+  claim result.size == top + lines.size and result[top..] == lines
+  claim every row in 0..top { result[row] == Line {} }
 
   proof no_letters(List.filled(top, Line {}))
   List.filled(top, Line {}) + lines
@@ -156,19 +158,31 @@ fn paragraphs(text: Str, grid: Grid) -> List<Block> {
   claim line_letters(block_lines(result)) == text_letters(text)
   claim every block in result { not block.is_kept_together }
 
-  groups(text).flat_map(typed => group_paragraphs(typed, grid))
+  by_group = groups(text).map(typed => group_paragraphs(typed, grid))
+  proof lines_have_the_text(by_group.map(blocks => block_lines(blocks)), text)
+  proof flat_map_twice(by_group, blocks => blocks, block => block.lines)
+  by_group.flat_map(blocks => blocks)
 }
 
 // Lines are run together, unless one is so long that each has to be a paragraph.
 fn group_paragraphs(typed: [Text], grid: Grid) -> List<Block> {
+  claim line_letters(block_lines(result)) == all_letters(typed)
+  claim every block in result { not block.is_kept_together }
+
+  proof wrap.joining_keeps_letters(typed, " ")
   if typed.any(line => unicode.trim(line).char_count() > max_typed_line) {
-    typed.map(line => paragraph(line, grid))
+    blocks = typed.map(line => paragraph(line, grid))
+    proof flat_map_twice(blocks, block => block.lines, line => letters(line.text))
+    proof flat_map_same(blocks, block => line_letters(block.lines), typed, line => letters(line))
+    blocks
   } else {
     [paragraph(typed.join(" "), grid)]
   }
 }
 
 fn paragraph(text: Str, grid: Grid) -> Block {
+  claim line_letters(result.lines) == letters(text) and not result.is_kept_together
+
   Block { lines: prose_lines(text, :plain, grid.columns), is_kept_together: false }
 }
 
@@ -185,7 +199,9 @@ pub fn stanzas(text: Str, grid: Grid) -> List<Block> {
 
   blocks = groups(text)
     .map(typed => Block { lines: verse_lines(typed, grid.columns), is_kept_together: true })
-  proof blocks_have_the_text(blocks, text)
+  spec by_group = blocks.map(block => block.lines)
+  proof lines_have_the_text(by_group, text)
+  proof flat_map_same(by_group, lines => lines, blocks, block => block.lines)
   blocks
 }
 
@@ -315,6 +331,8 @@ fn picture_pages(
   if not above.is_empty() { above.push(Line {}) }
   if not below.is_empty() { below.insert(0, Line {}) }
   above = lowered(above, top)
+  prove top <= above.size and every row in 0..top { above[row] == Line {} }
+  prove if heading(piece, grid).first() is some(title) { above.get(top) == title }
 
   rows = frame_rows(piece, height, grid.rows - above.size - below.size, grid)
   proof no_letters(List.filled(rows, Line {}))
@@ -366,9 +384,9 @@ pub spec fn unbroken_rows(head: [Line], body: [Block]) -> Int {
   head.size + flow.rows_with_gaps(body)
 }
 
-pub spec fn line_letters(lines: [Line]) -> [u8] { lines.flat_map(line => letters(line.text)) }
+pub spec fn line_letters(lines: [Line]) -> [Int] { lines.flat_map(line => letters(line.text)) }
 
-pub spec fn piece_letters(piece: Piece) -> [u8] {
+pub spec fn piece_letters(piece: Piece) -> [Int] {
   body = match piece.body {
     :story(text) | :poem(text) => text_letters(text)
     :picture(caption, _) => letters(caption else "")
@@ -377,11 +395,11 @@ pub spec fn piece_letters(piece: Piece) -> [u8] {
   letters(piece.title else "") + credit_letters(piece) + body
 }
 
-pub spec fn credit_letters(piece: Piece) -> [u8] {
+pub spec fn credit_letters(piece: Piece) -> [Int] {
   letters(piece.bylines.map(byline => byline.text).join(" & "))
 }
 
-spec fn text_letters(text: Str) -> [u8] {
+spec fn text_letters(text: Str) -> [Int] {
   text.lines().filter(line => not is_blank_line(line)).flat_map(line => letters(line))
 }
 

@@ -28,6 +28,7 @@ pub fn verse(line: Str, columns: Columns) -> List<Text> {
   if unicode.display_width(typed) <= columns { return [typed] }
 
   words = typed.trim_start()
+  proof trimming_keeps_letters(typed)
   indent = min(typed.size - words.size, columns / 3)
   break_lines(words, columns, indent, indent + hanging_indent)
 }
@@ -35,8 +36,39 @@ pub fn verse(line: Str, columns: Columns) -> List<Text> {
 // Drops the spaces after the last thing that can be seen. Other invisible characters there are
 // kept, since one may be part of an emoji.
 pub fn without_end_spaces(line: Str) -> Text {
-  (seen, unseen) = unicode.split_suffix_where(line, sections.is_invisible)
-  seen + unicode.words(unseen).join("")
+  claim letters(result) == letters(line)
+  claim every at in 0..line.size {
+    if is_visible_at(line, at) { at < result.size and result.bytes[..at] == line.bytes[..at] }
+  }
+
+  end = visible_end(line)
+  (seen, unseen) = (line[..end], line[end..])
+  proof utf8_chars_cut(line, end)
+  var kept = "{seen}"
+  for char in unseen.chars {
+    invariant kept.starts_with(seen)
+    invariant letters(kept) + letters(_rest) == letters(line)
+
+    proof utf8_push(kept, Int(char))
+    if not char.is_space() { kept.push_char(char) }
+  }
+
+  kept
+}
+
+fn visible_end(line: Str) -> Int {
+  claim 0 <= result <= line.size
+  claim every at in result..line.size { not is_visible_at(line, at) }
+
+  var rest = line
+  loop {
+    invariant rest.size <= line.size and rest.bytes == line.bytes[..rest.size]
+    invariant every at in rest.size..line.size { not is_visible_at(line, at) }
+
+    end = rest.size
+    last = rest.next_back() else return 0
+    if not sections.is_invisible(last) { return end }
+  }
 }
 
 // Replaces each tab with spaces up to the next multiple of four columns.
@@ -77,9 +109,9 @@ fn break_lines(text: Str, columns: Int, first_indent: Int, later_indent: Int) ->
     (line, after) = (rest[..end], rest[end..])
     prove rest == line + after
     proof spaces_have_no_letters(" ".repeat(indent))
-    proof trimming_keeps_letters(line)
-    proof trimming_keeps_letters(after)
-    lines.push(" ".repeat(indent) + trim_end(line))
+    proof letters_add_up(line, after)
+    proof letters_add_up(" ".repeat(indent), without_end_spaces(line))
+    lines.push(" ".repeat(indent) + without_end_spaces(line))
     rest = trim_start(after)
   }
 
@@ -89,6 +121,8 @@ fn break_lines(text: Str, columns: Int, first_indent: Int, later_indent: Int) ->
 // Text may be indented with other spaces than plain ones. They're dropped if they'd have a line to
 // themselves, or would cut a word that fits without them.
 fn without_crowding_spaces(text: Str, columns: Int) -> Str {
+  claim letters(result) == letters(text)
+
   words = trim_start(text)
   if words.size == text.size { return text }
   (word, _) = unicode.split_prefix_where(words, char => not char.is_space())
@@ -128,10 +162,12 @@ fn line_end(text: Str, columns: Columns) -> Int {
   end
 }
 
-// Unlike a Str's own methods, these two know every kind of space.
-fn trim_start(text: Str) -> Str { unicode.split_prefix_where(text, char => char.is_space()).1 }
+// Unlike a Str's own method, this knows every kind of space.
+fn trim_start(text: Str) -> Str {
+  claim letters(result) == letters(text)
 
-fn trim_end(text: Str) -> Str { unicode.split_suffix_where(text, char => char.is_space()).0 }
+  unicode.split_prefix_where(text, char => char.is_space()).1
+}
 
 // A cluster of joined characters can be wider than a line, and then it has to be taken apart.
 fn first_char_size(text: Str) -> Int {
@@ -139,43 +175,84 @@ fn first_char_size(text: Str) -> Int {
   size
 }
 
-// All of the text but its spaces, tabs and line breaks, which wrapping may change.
-pub spec fn letters(text: [u8]) -> [u8] { text.filter(byte => not is_spacing(byte)) }
+// The text's code points, but for spaces of any kind and line breaks, which wrapping may change.
+pub spec fn letters(text: [u8]) -> [Int] { utf8_chars(text).filter(code => not is_spacing(code)) }
 
-pub spec fn all_letters(lines: [Text]) -> [u8] { lines.flat_map(line => letters(line)) }
+pub spec fn all_letters(lines: [Text]) -> [Int] { lines.flat_map(line => letters(line)) }
 
-spec fn is_spacing(byte: u8) -> Bool { byte is ' ' | '\t' | '\n' | '\r' | 0x0c }
+// A character that can be seen begins at that byte.
+spec fn is_visible_at(line: Str, at: Int) -> Bool {
+  line.decode_char(at) is some((char, _)) and not sections.is_invisible(char)
+}
+
+// This is Unicode's White_Space.
+spec fn is_spacing(code: Int) -> Bool {
+  code is 0x09..=0x0d | 0x20 | 0x85 | 0xa0 | 0x1680 | 0x2000..=0x200a | 0x2028 | 0x2029 | 0x202f
+    | 0x205f | 0x3000
+}
+
+pub proof fn letters_add_up(first: [u8], second: [u8]) {
+  require is_utf8(first)
+  claim letters(first + second) == letters(first) + letters(second)
+
+  utf8_chars_join(first, second)
+}
+
+pub proof fn ascii_letters(text: [u8]) {
+  decreases text.size
+  require every byte in text { byte < 128 }
+  claim is_utf8(text)
+  claim letters(text) == text.map(byte => Int(byte)).filter(code => not is_spacing(code))
+
+  utf8_ascii(text)
+  if text.size > 0 { ascii_letters(text[1..]) }
+}
 
 proof fn spaces_have_no_letters(text: [u8]) {
-  require every byte in text { is_spacing(byte) }
-  claim letters(text) == []
+  require every byte in text { byte is ' ' | '\t' | '\n' | '\r' | 0x0c }
+  claim is_utf8(text) and letters(text) == []
+
+  ascii_letters(text)
 }
 
 proof fn trimming_keeps_letters(text: Str) {
   claim letters(text.trim_start()) == letters(text)
-  claim letters(text.trim_end()) == letters(text)
 
   start = text.size - text.trim_start().size
-  end = text.trim_end().size
   spaces_have_no_letters(text.bytes[..start])
-  spaces_have_no_letters(text.bytes[end..])
+  letters_add_up(text.bytes[..start], text.bytes[start..])
 }
 
 pub proof fn joining_keeps_letters(parts: [[u8]], gap: [u8]) {
-  require letters(gap) == []
+  require is_utf8(gap), letters(gap) == [], every part in parts { is_utf8(part) }
+  claim is_utf8(parts.join(gap))
   claim letters(parts.join(gap)) == parts.flat_map(part => letters(part))
 
-  if parts.size > 1 { joining_keeps_letters(parts[..parts.size - 1], gap) }
+  if parts.size > 1 {
+    before = parts[..parts.size - 1]
+    joining_keeps_letters(before, gap)
+    utf8_join(before.join(gap), gap)
+    utf8_join(before.join(gap) + gap, parts[parts.size - 1])
+    letters_add_up(before.join(gap), gap)
+    letters_add_up(before.join(gap) + gap, parts[parts.size - 1])
+  }
 }
 
 pub proof fn words_have_all_letters(text: [u8]) {
   decreases text.size
+  require is_utf8(text)
+  claim every word in text.word_list() { is_utf8(word) }
   claim text.word_list().flat_map(word => letters(word)) == letters(text)
 
   start = text.word_start(0)
   spaces_have_no_letters(text[..start])
+  letters_add_up(text[..start], text[start..])
   if start < text.size {
     end = text.word_end(start + 1)
+    utf8_part(text, start, end)
+    utf8_part(text, end, text.size)
+    prove text[start..] == text[start..end] + text[end..]
+    letters_add_up(text[start..end], text[end..])
     words_have_all_letters(text[end..])
   }
 }

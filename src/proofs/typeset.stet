@@ -23,18 +23,16 @@ pub proof fn empty_rows_have_no_letters(lines: [Line]) {
   claim line_letters(inked(lines)) == line_letters(lines)
 }
 
-proof fn blocks_have_the_text(blocks: [Block], text: Str) {
-  require blocks.size == typed_groups(text).size
-  require every at, typed in typed_groups(text) {
-    line_letters(blocks[at].lines) == all_letters(typed)
-  }
+proof fn lines_have_the_text(by_group: [[Line]], text: Str) {
+  require by_group.size == typed_groups(text).size
+  require every at, typed in typed_groups(text) { line_letters(by_group[at]) == all_letters(typed) }
 
-  claim line_letters(block_lines(blocks)) == text_letters(text)
+  claim line_letters(by_group.flat_map(lines => lines)) == text_letters(text)
 
-  flat_map_twice(blocks, block => block.lines, line => letters(line.text))
+  flat_map_twice(by_group, lines => lines, line => letters(line.text))
   flat_map_same(
-    blocks,
-    block => line_letters(block.lines),
+    by_group,
+    lines => line_letters(lines),
     typed_groups(text),
     typed => all_letters(typed),
   )
