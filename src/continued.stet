@@ -44,6 +44,13 @@ fn row(title: Str, grid: Grid) -> Line {
   proof wrap.joining_keeps_letters(title.word_list(), " ")
   proof wrap.letters_add_up(title.word_list().join(" "), " (continued)")
   named = "{title.words().list().join(" ")} (continued)"
+
+  // The added space is no letter.
+  prove letters(" (continued)") == letters("(continued)") by {
+    wrap.ascii_letters(" (continued)")
+    wrap.ascii_letters("(continued)")
+  }
+
   text: Text = if unicode.display_width(named) <= grid.columns { named } else { "(continued)" }
   Line { text, style: :italic }
 }

@@ -37,7 +37,6 @@ pub fn flow(blocks: [Block], rows: Rows, headroom: Size = 0) -> List<Page> {
   for done, block in blocks {
     invariant inked(all_lines(pages)) == inked(block_lines(blocks[..done]))
     invariant if done == 0 { pages == [Page {}] }
-    invariant every page in pages { page.frames == [] }
     invariant if blocks.size > 0 { have_headroom(pages, headroom, blocks[1..], rows) }
     invariant if done > 0 and rows_with_gaps(blocks[..done]) - 1 <= rows {
       pages.size == 1 and pages[0].lines.size < rows_with_gaps(blocks[..done])

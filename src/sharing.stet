@@ -61,6 +61,8 @@ pub fn runs(listed: [Piece], shares_pages: Bool, grid: Grid, headroom: Size = 0)
   var set = List<Run>()
   for at, piece in listed {
     invariant set.size == at and binding.can_be_bound(set)
+
+    // Each earlier run is its piece as `piece_pages` set it, which the rest follows from.
     invariant every done in 0..at {
       typeset.piece_pages(listed[done], grid, set[done].top, headroom) returns pages
         and set[done].pages == pages

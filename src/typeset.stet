@@ -264,8 +264,6 @@ fn text_pages(piece: Piece, body: [Block], grid: Grid, top: Size, headroom: Size
   prove if top < grid.rows {
     begins_at(pages[0], top)
       and if heading(piece, grid).first() is some(title) { pages[0].lines.get(top) == title }
-  } by {
-    prove every row in 0..top { head[row] == Line {} }
   }
 
   proof empty_rows_have_no_letters(block_lines(blocks))
@@ -331,8 +329,6 @@ fn picture_pages(
   if not above.is_empty() { above.push(Line {}) }
   if not below.is_empty() { below.insert(0, Line {}) }
   above = lowered(above, top)
-  prove top <= above.size and every row in 0..top { above[row] == Line {} }
-  prove if heading(piece, grid).first() is some(title) { above.get(top) == title }
 
   rows = frame_rows(piece, height, grid.rows - above.size - below.size, grid)
   proof no_letters(List.filled(rows, Line {}))

@@ -46,7 +46,6 @@ pub fn without_end_spaces(line: Str) -> Text {
   proof utf8_chars_cut(line, end)
   var kept = "{seen}"
   for char in unseen.chars {
-    invariant kept.starts_with(seen)
     invariant letters(kept) + letters(_rest) == letters(line)
 
     proof utf8_push(kept, Int(char))
@@ -109,8 +108,6 @@ fn break_lines(text: Str, columns: Int, first_indent: Int, later_indent: Int) ->
     (line, after) = (rest[..end], rest[end..])
     prove rest == line + after
     proof spaces_have_no_letters(" ".repeat(indent))
-    proof letters_add_up(line, after)
-    proof letters_add_up(" ".repeat(indent), without_end_spaces(line))
     lines.push(" ".repeat(indent) + without_end_spaces(line))
     rest = trim_start(after)
   }
@@ -194,8 +191,6 @@ spec fn is_spacing(code: Int) -> Bool {
 pub proof fn letters_add_up(first: [u8], second: [u8]) {
   require is_utf8(first)
   claim letters(first + second) == letters(first) + letters(second)
-
-  utf8_chars_join(first, second)
 }
 
 pub proof fn ascii_letters(text: [u8]) {
@@ -204,15 +199,12 @@ pub proof fn ascii_letters(text: [u8]) {
   claim is_utf8(text)
   claim letters(text) == text.map(byte => Int(byte)).filter(code => not is_spacing(code))
 
-  utf8_ascii(text)
   if text.size > 0 { ascii_letters(text[1..]) }
 }
 
 proof fn spaces_have_no_letters(text: [u8]) {
   require every byte in text { byte is ' ' | '\t' | '\n' | '\r' | 0x0c }
   claim is_utf8(text) and letters(text) == []
-
-  ascii_letters(text)
 }
 
 proof fn trimming_keeps_letters(text: Str) {
@@ -228,14 +220,7 @@ pub proof fn joining_keeps_letters(parts: [[u8]], gap: [u8]) {
   claim is_utf8(parts.join(gap))
   claim letters(parts.join(gap)) == parts.flat_map(part => letters(part))
 
-  if parts.size > 1 {
-    before = parts[..parts.size - 1]
-    joining_keeps_letters(before, gap)
-    utf8_join(before.join(gap), gap)
-    utf8_join(before.join(gap) + gap, parts[parts.size - 1])
-    letters_add_up(before.join(gap), gap)
-    letters_add_up(before.join(gap) + gap, parts[parts.size - 1])
-  }
+  if parts.size > 1 { joining_keeps_letters(parts[..parts.size - 1], gap) }
 }
 
 pub proof fn words_have_all_letters(text: [u8]) {
@@ -249,10 +234,7 @@ pub proof fn words_have_all_letters(text: [u8]) {
   letters_add_up(text[..start], text[start..])
   if start < text.size {
     end = text.word_end(start + 1)
-    utf8_part(text, start, end)
-    utf8_part(text, end, text.size)
     prove text[start..] == text[start..end] + text[end..]
-    letters_add_up(text[start..end], text[end..])
     words_have_all_letters(text[end..])
   }
 }
