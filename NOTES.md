@@ -78,9 +78,9 @@
 - Only a letter ends a run of digits: a line break or a symbol doesn't. Digits of any script count.
 - A detail that's in its owner's byline, word for word, isn't private. Case and accents don't matter
   there, but vowel signs do: राजू (Raju) doesn't have राज (Raj).
-- In a byline, an apostrophe parts words only before a final s, as in "Don's", or after a single
-  letter, as in "O'Neill". "Don'll", "I'm" and "Ra'ed" are each one word. An invisible character parts
-  nothing, and a sign such as ™ or ² does.
+- In a byline, an apostrophe parts words only before a final s, as in "Don's", or after a first
+  letter, as in "O'Neill", unless that's a contraction. "Don'll", "I'm" and "Ra'ed" are each one word.
+  An invisible character parts nothing, and a sign such as ™ or ² does.
 - A word of a byline that its owner's name doesn't spell is never taken for that name, or for their
   contact. It's still taken for another member's: with `name: Don`, "don't" is refused unless Don's own
   byline has it.

@@ -1,5 +1,9 @@
 # Reviews
 
+Bugs 1, 5, 6 and 7 below have since been fixed. So have two gaps: an e-mail address that shares its
+`contact` line, and a story with a line for each paragraph. The owner has accepted that a page that one
+stanza fills has no "continued" row. The rest still stand.
+
 ## 2027-01-07, at 54541f2
 
 Tried on the built program, with nothing found:
