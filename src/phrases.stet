@@ -1,6 +1,6 @@
 // Looks for names and contact details in text, however they're capitalised, accented or spaced.
-import text_search
 import unicode
+import ./privacy/symbols { is_unspaced, is_vowel_sign, role }
 
 // Each phrase is kept as its words run together, so "O'Neill" matches "ONeill" and "O Neill".
 pub type Phrases {
@@ -32,15 +32,6 @@ const contraction_endings: List<Text> = ["t", "s", "d", "m", "ll", "re", "ve"]
 
 // A phone number's last nine digits are the same with a country code as without.
 const ending_digits = 9
-
-// From A to Z. Unicode has no small capital X, so people type a small x.
-const small_capitals: List<Char> = "ᴀʙᴄᴅᴇꜰɢʜɪᴊᴋʟᴍɴᴏᴘꞯʀꜱᴛᴜᴠᴡxʏᴢ".char_list()
-
-// An invisible character that Unicode has left unused. It marks a gap that only a reader sees.
-const seam = '\u{2065}'
-
-// These are the marks that a name may be written with or without, such as Hebrew's vowel points.
-const diacritics: List<Int> = unicode.property_ranges("Diacritic") else panic("it's a property")
 
 pub fn Phrases.new() -> Phrases { Phrases {} }
 
@@ -190,7 +181,7 @@ fn parts_of(name: Str) -> List<Text> {
 fn letter_count(word: Str) -> Int {
   unicode.nfc(word)
     .char_list()
-    .count(char => role(char) is :letter | :word and not unicode.is_digit(char))
+    .count(char => role(char) is :letter | :lone and not unicode.is_digit(char))
 }
 
 fn Word.ends_contraction(self) -> Bool { @gap == :apostrophe and contraction_endings.has(@text) }
@@ -310,117 +301,35 @@ fn spellings(text: Str) -> List<Text> { words(text).map(word => word.text) }
 pub fn words(text: Str) -> List<Word> {
   var found = List<Word>(), is_in_word = false, gap: Gap = :sign, line = 1
   var seen_gap: Gap = :sign
-  for styled in fold(set_signs_apart(text)).chars {
-    char = unstyled(styled)
-    if char == '\n' { line += 1 }
-    kind = role(char)
-    match kind {
-      :letter => {
+  for symbol in symbols.of(text) {
+    if symbol == :line_break { line += 1 }
+    match symbol {
+      :letter(char) => {
         if not is_in_word { found.push(Word { line, gap, seen_gap }) }
         found[found.size - 1].text.push_char(char)
         found[found.size - 1].spelling.push_char(char)
         (is_in_word, gap) = (true, :nothing)
       }
-      :word => {
+      :lone(char) => {
         found.push(Word { text: "{char}", spelling: "{char}", line, gap, seen_gap })
         (is_in_word, gap) = (false, :nothing)
       }
-      :accent => if seen_gap == :nothing and is_vowel_sign(char) {
+      :vowel_sign(char) => if seen_gap == :nothing {
         found[found.size - 1].spelling.push_char(char)
       }
       // One that doesn't follow a letter is a quotation mark.
       :apostrophe => (is_in_word, gap) = (false, if is_in_word { :apostrophe } else { :sign })
-      :joiner => (is_in_word, gap) = (false, if gap == :nothing { :nothing } else { :sign })
-      :sign => (is_in_word, gap) = (false, :sign)
+      :joiner | :edge => (is_in_word, gap) = (false, if gap == :nothing { :nothing } else { :sign })
+      :sign | :line_break => (is_in_word, gap) = (false, :sign)
     }
 
-    seen_gap = match kind {
-      :letter | :word => :nothing
-      :accent | :joiner => if char == seam { :sign } else { seen_gap }
-      :apostrophe | :sign => if seen_gap == :nothing and looks_like_apostrophe(char) {
-        :apostrophe
-      } else {
-        :sign
-      }
+    seen_gap = match symbol {
+      :letter(_) | :lone(_) => :nothing
+      :vowel_sign(_) | :joiner => seen_gap
+      :apostrophe if seen_gap == :nothing => :apostrophe
+      :apostrophe | :edge | :sign | :line_break => :sign
     }
   }
 
   found
 }
-
-// Folding turns some signs, such as ¹ and ™, into digits and letters. Those mustn't join the word
-// before, but they're kept, since a name can be written in them. Zero-width spaces leave no gap.
-// A run of filled letters is set apart too, since one beside a name may be just an ornament.
-fn set_signs_apart(text: Str) -> Text {
-  var spaced = "", was_filled = false
-  for char in text.chars {
-    match role(char) {
-      :letter if is_filled(char) != was_filled => {
-        spaced.add("\u{200b}{char}")
-        was_filled = is_filled(char)
-      }
-      :sign
-        if not char.is_space()
-          and not looks_like_letter(char)
-          and not looks_like_apostrophe(char) => spaced.add("{seam}{char}{seam}")
-      :sign | :joiner if not char.is_space() => spaced.add("\u{200b}{char}\u{200b}")
-      :apostrophe => spaced.add("'")  // Folding would turn ´ into a space.
-      else => spaced.push_char(char)
-    }
-  }
-
-  spaced
-}
-
-// Unicode's normal forms don't take apart such letters as ł and ø, but `text_search` does.
-fn fold(text: Str) -> Text {
-  text_search.fold(unicode.fold_full(unicode.nfkd(text))).replace("þ", "th")
-}
-
-// Folding leaves small capitals and filled letters as they are.
-fn unstyled(char: Char) -> Char {
-  place = match char {
-    '🅐'..='🅩' => Int(char) - Int('🅐')
-    '🅰'..='🆉' => Int(char) - Int('🅰')
-    '\u{0}'..='\u{7f}' => return char
-    else => small_capitals.find(char) else return char
-  }
-
-  Char(u8('a' + place))
-}
-
-fn is_filled(char: Char) -> Bool { char is '🅐'..='🅩' | '🅰'..='🆉' }
-
-// A joiner ends a word, as a sign does, but leaves no gap.
-type Role = letter | word | accent | apostrophe | joiner | sign
-
-fn role(char: Char) -> Role {
-  if char is '\'' | '’' | 'ʼ' | '´' { return :apostrophe }
-  if unicode.is_default_ignorable(char) { return :joiner }
-  if is_filled(char) { return :letter }
-  match unicode.category(char) {
-    :uppercase_letter | :lowercase_letter | :titlecase_letter | :other_letter
-      | :decimal_number => if is_unspaced(char) { :word } else { :letter }
-    :nonspacing_mark | :enclosing_mark => if is_unspaced(char) { :word } else { :accent }
-    // A vowel sign, as in Hindi. A name may end at one, since Bengali and others join endings on.
-    :spacing_mark => :word
-    // A narrow one is punctuation, as ʻ is, or is raised, as ᵃ is.
-    :modifier_letter => if is_unspaced(char) { :word } else { :joiner }
-    else => :sign
-  }
-}
-
-fn is_unspaced(char: Char) -> Bool {
-  unicode.char_width(char) == 2 or unicode.script(char) is :thai | :lao | :khmer | :myanmar
-}
-
-// Whether it's a mark above or below a letter that makes another word, as in Raj and Raju in Hindi.
-fn is_vowel_sign(char: Char) -> Bool {
-  role(char) == :accent
-    and unicode.script(char) != :inherited
-    and not diacritics.chunks(2).any(range => range[0] <= Int(char) <= range[1])
-}
-
-fn looks_like_letter(sign: Char) -> Bool { sign is 'Ⓐ'..='ⓩ' | '🄰'..='🅉' }
-
-fn looks_like_apostrophe(sign: Char) -> Bool { sign is '\'' | '‘' | '`' | '′' | '＇' }
