@@ -2,6 +2,7 @@
 // Their private details are kept only to check that the zine doesn't print them.
 import unicode
 import ./phrases { Match, NameParts, Phrases }
+import ./privacy/tokens { Tokens }
 import ./sections { Field, Problem, Section }
 
 // Only this module can make one, so a piece can't be credited with any other text.
@@ -102,8 +103,8 @@ pub fn Roster.check_printable(
   line: Int?,
   file: Str? = none,
 ) -> List<Match> {
-  words = phrases.words(text)
-  if @private_details.find(words) is some(found) {
+  tokens = Tokens.of(text)
+  if @private_details.find(tokens) is some(found) {
     place = if file is some(name) { "{name}, line {found.line}: " } else { "" }
     fail Problem {
       line,
@@ -111,13 +112,13 @@ pub fn Roster.check_printable(
     }
   }
 
-  @name_parts.find_all(words)
+  @name_parts.find_all(tokens)
 }
 
 // A byline is never refused. It can only have parts of other people's names, since the words in it
 // aren't taken for its owner's.
 pub fn Roster.parts_in_byline(self, byline: Str) -> List<Match> {
-  @name_parts.find_all(phrases.words(byline))
+  @name_parts.find_all(Tokens.of(byline))
 }
 
 // Puts back what a message withheld, unless it may be private. The list has a mistake, so there's

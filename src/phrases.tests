@@ -3,7 +3,7 @@ import unicode
 fn contains(text: Str, phrase: Str) -> Bool {
   var only = Phrases.new()
   only.add(phrase, "", 0)
-  only.find(words(text)) is not none
+  only.find(Tokens.of(text)) is not none
 }
 
 test "a phrase is found however it's written" {

@@ -23,17 +23,28 @@ const diacritics: List<Int> = unicode.property_ranges("Diacritic") else panic("i
 pub fn of(text: Str) -> List<Symbol> {
   var symbols = List<Symbol>(), done = 0, was_filled = false
   for (at, char) in unicode.char_indices(text) {
-    match role(char) {
+    kind = role(char)
+    match kind {
       // A filled letter beside a name may be just an ornament, and mustn't hide it.
       :letter if is_filled(char) != was_filled => {
         add_folded(edit symbols, text[done..at])
         symbols.push(:joiner)
         (done, was_filled) = (at, is_filled(char))
       }
-      :apostrophe | :joiner | :sign if not char.is_space() => {
+      :apostrophe => {
         add_folded(edit symbols, text[done..at])
-        add_non_letter(edit symbols, char)
+        symbols.push(:apostrophe)  // Folding would turn ´ into a space.
         done = at + char.utf8_size()
+      }
+      // Folding turns some of these, such as ¹, ™ and Ⓐ, into digits and letters. Those are kept,
+      // since a name can be written in them, but they mustn't hide a name that they're next to.
+      :joiner | :sign if not char.is_space() => {
+        side: Symbol = if parts_words(char, kind) { :edge } else { :joiner }
+        add_folded(edit symbols, text[done..at])
+        done = at + char.utf8_size()
+        symbols.push(side)
+        add_folded(edit symbols, text[at..done])
+        symbols.push(side)
       }
       else => {}
     }
@@ -43,26 +54,14 @@ pub fn of(text: Str) -> List<Symbol> {
   symbols
 }
 
-// Folding turns some of these, such as ¹, ™ and Ⓐ, into digits and letters. Those are kept, since a
-// name can be written in them, but are set apart so that they can't hide a name that they're next
-// to.
-fn add_non_letter(edit symbols: List<Symbol>, char: Char) {
-  side: Symbol = match role(char) {
-    :apostrophe => {
-      symbols.push(:apostrophe)  // Folding would turn ´ into a space.
-      return
-    }
-    :sign if not looks_like_letter(char) and not looks_like_apostrophe(char) => :edge
-    :joiner if char == '\u{2065}' => :edge  // This is the exception in rule 9 of NOTES.md.
-    else => :joiner
-  }
-
-  symbols.push(side)
-  add_folded(edit symbols, "{char}")
-  symbols.push(side)
+// U+2065 is the one invisible character that does (rule 9 in NOTES.md).
+fn parts_words(char: Char, kind: Role) -> Bool {
+  char == '\u{2065}'
+    or (kind == :sign and not looks_like_letter(char) and not looks_like_apostrophe(char))
 }
 
 fn add_folded(edit symbols: List<Symbol>, text: Str) {
+  if text.is_empty() { return }
   for styled in fold(text).chars {
     char = unstyled(styled)
     symbols.push(match role(char) {
@@ -80,7 +79,8 @@ fn add_folded(edit symbols: List<Symbol>, text: Str) {
 // Unicode's normal forms don't take apart such letters as ł and ø, but `text_search` does.
 fn fold(text: Str) -> Text {
   if text.is_ascii() { return text.lower_ascii() }
-  text_search.fold(unicode.fold_full(unicode.nfkd(text))).replace("þ", "th")
+  folded = text_search.fold(unicode.fold_full(unicode.nfkd(text)))
+  if folded.contains("þ") { folded.replace("þ", "th") } else { folded }
 }
 
 // Folding leaves small capitals and filled letters as they are.
@@ -102,6 +102,7 @@ pub type Role = letter | lone | accent | apostrophe | joiner | sign
 
 pub fn role(char: Char) -> Role {
   if char is '\'' | '’' | 'ʼ' | '´' { return :apostrophe }
+  if char is 'a'..='z' | '0'..='9' { return :letter }  // This only saves time.
   if unicode.is_default_ignorable(char) { return :joiner }
   if is_filled(char) { return :letter }
   match unicode.category(char) {
