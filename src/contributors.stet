@@ -2,6 +2,7 @@
 // Their private details are kept only to check that the zine doesn't print them.
 import unicode
 import ./phrases { Match, NameParts, Phrases }
+import ./privacy/contacts
 import ./privacy/tokens { Tokens }
 import ./sections { Field, Problem, Section }
 
@@ -64,7 +65,7 @@ pub fn Roster.add(edit self, id: Str, section: Section) {
       @private_details.add(detail.value, chosen.value, detail.line)
       if detail.key == "contact" {
         @private_details.add_numbers(detail.value, detail.line)
-        for address in phrases.email_addresses(detail.value) {
+        for address in contacts.email_addresses(detail.value) {
           if not phrases.has_words(chosen.value, address) {
             @private_details.add(address, chosen.value, detail.line)
           }

@@ -1,5 +1,6 @@
 // Looks for names and contact details in text, however they're capitalised, accented or spaced.
 import unicode
+import ./privacy/contacts { ending_digits }
 import ./privacy/symbols { is_vowel_sign, role }
 import ./privacy/tokens { Tokens }
 import ./privacy/words
@@ -21,9 +22,6 @@ pub type NameParts { details: Map<Text, List<Detail>> = Map(), longest: Int = 0 
 // `own_words` are in its owner's byline, and are never taken for it, as "don't" isn't for Don.
 data Detail { id: Int, own_words: List<Text> }
 
-// A phone number's last nine digits are the same with a country code as without.
-const ending_digits = 9
-
 pub fn Phrases.new() -> Phrases { Phrases {} }
 
 pub fn Phrases.add(edit self, phrase: Str, byline: Str, id: Int) {
@@ -36,26 +34,7 @@ pub fn Phrases.add(edit self, phrase: Str, byline: Str, id: Int) {
 
 // Adds the last digits of each long number in `contact`.
 pub fn Phrases.add_numbers(edit self, contact: Str, id: Int) {
-  for number in long_numbers(Tokens.of(contact)) {
-    @number_endings[number.digits.last_bytes(ending_digits)] = id
-  }
-}
-
-// Returns each @ that has the characters of an address on both sides, as far as those run.
-pub fn email_addresses(contact: Str) -> List<Text> {
-  var addresses = List<Text>()
-  parts = contact.split('@').list()
-  for at in 1..parts.size {
-    (_, user) = unicode.split_suffix_where(parts[at - 1], is_in_address)
-    (host, _) = unicode.split_prefix_where(parts[at], is_in_address)
-    if not user.is_empty() and not host.is_empty() { addresses.push("{user}@{host}") }
-  }
-
-  addresses
-}
-
-fn is_in_address(char: Char) -> Bool {
-  char is '.' | '_' | '+' | '-' or role(char) is not :sign | :apostrophe
+  for ending in contacts.number_endings(contact) { @number_endings[ending] = id }
 }
 
 // Returns whichever begins first: a phrase as whole words, or a number's ending.
@@ -87,7 +66,7 @@ fn Phrases.first_phrase(self, text: Tokens) -> Hit? {
 }
 
 fn Phrases.first_number(self, text: Tokens) -> Hit? {
-  for number in long_numbers(text) {
+  for number in contacts.long_numbers(text) {
     for at in 0..=number.digits.size - ending_digits {
       if @number_endings.get(number.digits[at..at + ending_digits]) is some(id) {
         return Hit { id, start: number.token_of_digit[at] }
@@ -96,29 +75,6 @@ fn Phrases.first_number(self, text: Tokens) -> Hit? {
   }
 
   none
-}
-
-// Digits with no letter between them. They're kept as 0 to 9, whatever script they were in.
-data Number { digits: Text = "", token_of_digit: List<Int> = [] }
-
-fn long_numbers(text: Tokens) -> List<Number> {
-  var numbers = List<Number>(), follows_digit = false
-  for at in 0..text.count() {
-    for char in text.letters_at(at).chars {
-      digit = unicode.digit_value(char)
-      if digit is some(value) {
-        if not follows_digit { numbers.push(Number {}) }
-        edit number = numbers[numbers.size - 1]
-        number.digits.add_int(value)
-        number.token_of_digit.push(at)
-      }
-
-      follows_digit = digit is not none
-    }
-  }
-
-  numbers.retain(number => number.digits.size >= ending_digits)
-  numbers
 }
 
 pub fn NameParts.new() -> NameParts { NameParts {} }
