@@ -1,20 +1,15 @@
 // The club's contributors. This module gives out each one's chosen byline, and nothing else.
 // Their private details are kept only to check that the zine doesn't print them.
 import unicode
-import ./phrases { Match, NameParts, Phrases }
-import ./privacy/contacts
+import ./privacy/search { Match, Search }
+import ./privacy/secrets
 import ./privacy/tokens { Tokens }
 import ./sections { Field, Problem, Section }
 
 // Only this module can make one, so a piece can't be credited with any other text.
 pub type Byline { pub readonly text: Text }
 
-// A private detail's id is its line in the list.
-pub type Roster {
-  bylines: Map<Text, Byline> = Map(),
-  private_details: Phrases = Phrases.new(),
-  name_parts: NameParts = NameParts.new(),
-}
+pub type Roster { bylines: Map<Text, Byline> = Map(), private: Search = Search.new() }
 
 pub fn Roster.new() -> Roster {
   claim every id: Text { result.byline_of(id) is none }
@@ -58,21 +53,14 @@ pub fn Roster.add(edit self, id: Str, section: Section) {
   )
   @bylines[id] = Byline { text: chosen.value }
 
-  // What they've chosen to put in their byline isn't private. Initials that spell it don't count,
-  // and nor does a longer word.
-  for detail in section.all("name") + section.all("contact") {
-    if not phrases.has_words(chosen.value, detail.value) {
-      @private_details.add(detail.value, chosen.value, detail.line)
-      if detail.key == "contact" {
-        @private_details.add_numbers(detail.value, detail.line)
-        for address in contacts.email_addresses(detail.value) {
-          if not phrases.has_words(chosen.value, address) {
-            @private_details.add(address, chosen.value, detail.line)
-          }
-        }
-      } else {
-        @name_parts.add(detail.value, chosen.value, detail.line)
-      }
+  signature = Tokens.of(chosen.value)
+  for name in section.all("name") {
+    for secret in secrets.in_name(name.value, signature) { @private.add(secret, name.line) }
+  }
+
+  for contact in section.all("contact") {
+    for secret in secrets.in_contact(contact.value, signature) {
+      @private.add(secret, contact.line)
     }
   }
 }
@@ -105,21 +93,21 @@ pub fn Roster.check_printable(
   file: Str? = none,
 ) -> List<Match> {
   tokens = Tokens.of(text)
-  if @private_details.find(tokens) is some(found) {
+  if @private.first_detail(tokens) is some(found) {
     place = if file is some(name) { "{name}, line {found.line}: " } else { "" }
     fail Problem {
       line,
-      message: "{place}{what} would print the private detail on line {found.id}",
+      message: "{place}{what} would print the private detail on line {found.detail_line}",
     }
   }
 
-  @name_parts.find_all(tokens)
+  @private.all_name_parts(tokens)
 }
 
 // A byline is never refused. It can only have parts of other people's names, since the words in it
 // aren't taken for its owner's.
 pub fn Roster.parts_in_byline(self, byline: Str) -> List<Match> {
-  @name_parts.find_all(Tokens.of(byline))
+  @private.all_name_parts(Tokens.of(byline))
 }
 
 // Puts back what a message withheld, unless it may be private. The list has a mistake, so there's
@@ -129,7 +117,7 @@ pub fn restore_if_public(problem: Problem, source: Str) -> Problem {
   for line in source.lines() {
     text = unicode.lower(unicode.trim(line))
     detail = text.strip_prefix("name") else text.strip_prefix("contact") else continue
-    if phrases.has_any_of(typed, detail) { return problem }
+    if search.has_any_of(typed, detail) { return problem }
   }
 
   Problem { line: problem.line, message: problem.message.replace("...", typed) }

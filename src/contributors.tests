@@ -184,7 +184,9 @@ table After    | text: Str   | is_apart: Bool {
 }
 
 fn parts_found(details: Str, text: Str) -> List<Int> {
-  roster("[contributor c]\n{details}").check_printable(text, "this text", none).map(part => part.id)
+  roster("[contributor c]\n{details}")
+    .check_printable(text, "this text", none)
+    .map(part => part.detail_line)
 }
 
 test "a byline makes a name public only by having it whole, and can always be signed with" {

@@ -1,5 +1,5 @@
 // Tells the editor which lines have part of a private name, without repeating it.
-import ./phrases { Match }
+import ./privacy/search { Match }
 import ./sections { Section, list_name }
 
 pub data Warning { name_line: Int, file: Text, lines: List<Int> }
@@ -11,11 +11,13 @@ pub fn Findings.new() -> Findings { Findings { by_file: Map.of_pairs([(list_name
 
 // Adds the parts that were found in the value of one of the section's keys.
 pub fn Findings.add_field(edit self, section: Section, key: Str, parts: [Match]) {
-  for part in parts { @add(list_name, part.id, section.required(key).line) }
+  for part in parts {
+    @add(list_name, part.detail_line, section.required(key).line)
+  }
 }
 
 pub fn Findings.add_file(edit self, file: Str, parts: [Match]) {
-  for part in parts { @add(file, part.id, part.line) }
+  for part in parts { @add(file, part.detail_line, part.line) }
 }
 
 fn Findings.add(edit self, file: Str, name_line: Int, line: Int) {

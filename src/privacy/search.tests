@@ -1,9 +1,9 @@
 import unicode
 
 fn contains(text: Str, phrase: Str) -> Bool {
-  var only = Phrases.new()
-  only.add(phrase, "", 0)
-  only.find(Tokens.of(text)) is not none
+  var only = Search.new()
+  only.add(:whole(Phrase { text: phrase }), 1)
+  only.first_detail(Tokens.of(text)) is not none
 }
 
 test "a phrase is found however it's written" {
