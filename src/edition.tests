@@ -2,7 +2,8 @@
 import unicode
 import ./paper { Points, Sheet }
 
-fn made(source: Str, contribution: Str) -> List<File>? {
+// Every `file` holds the contribution. Returns none if the list is good but can't be laid out.
+pub fn made(source: Str, contribution: Str) -> List<File>? {
   parsed = zine.parse(source, _ => "{contribution}").zine
   laid_out = magazine.lay_out(parsed) catch _ { return none }
   files(laid_out, parsed.printing)

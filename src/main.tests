@@ -3,39 +3,15 @@ import tasks
 import server/scenarios {
   CommandResult, check_all_or_nothing, check_concurrent, read_file, run_command, write_file,
 }
-
-// The pages have 15 columns and 9 rows.
-const list = """
-  title: Crumbs
-  sheet: A5
-  flip: short edge
-  type-size: 24
-
-  [contributor sam]
-  name: Samira Okafor
-  contact: samira@example.org
-  byline: Tempest
-
-  [poem]
-  title: Rain
-  by: sam
-  file: poems/rain.txt
-  """
-
-const rain = "It rains\n  on Canal St\n\nagain\n"
-const spread = "\n[spread picture]\ntitle: Pride\ncaption: August"
-
-fn with_issue(scene: fn()) {
-  files = [("issue/zine.txt", list), ("issue/poems/rain.txt", rain)]
-  scenarios.run(main, autostart: false, files: files.map(x => (x.0, x.1.bytes)), scene)
+import ./end_to_end/helpers {
+  a4, all_written, frames_listed, list, one_sheet, printed, rain, refused, refused_story,
+  rows_of_page, run_list, run_with_sam, sams_story, spread, three_blank, two_blank, two_sheets,
+  warnings_in, with_issue, written,
 }
-
-fn written(name: Str) -> Text { read_file("out/{name}") else panic("{name} wasn't written") }
 
 test "the reading copy has every page in order" with scenarios {
   with_issue(() => {
-    write_file("issue/zine.txt", list + spread)
-    expect run_command("issue out").exit_code == 0
+    expect run_list(list + spread).exit_code == 0
     expect written("reading-copy.txt") == """
       === page 1 ====
 
@@ -97,8 +73,7 @@ test "the reading copy has every page in order" with scenarios {
 
 test "the instructions for two sheets, with spreads in and off the middle" with scenarios {
   with_issue(() => {
-    write_file("issue/zine.txt", list.replace("short", "long") + spread + spread)
-    expect run_command("issue out").exit_code == 0
+    expect run_list(list.replace("short", "long") + spread + spread).exit_code == 0
     expect written("folding.txt") == """
       How to make one copy: 8 pages on 2 sheets of A5
 
@@ -142,17 +117,10 @@ test "the instructions for two sheets, with spreads in and off the middle" with 
   })
 }
 
-fn frames_listed() -> List<Text> {
-  steps = written("folding.txt")
-  listed = steps.cut_text("in reading order:\n\n").1 else panic("no frames are listed")
-  listed.cut_text("\n\n").0.lines()[1..].map(line => line.words().list().join(" "))
-}
-
 test "the instructions give each frame's page and size, and any picture's title" with scenarios {
   with_issue(() => {
     short = "[spread poem]\ntitle: Again\nfile: poems/rain.txt"
-    write_file("issue/zine.txt", "{list}\n[picture]\ntitle: Urn\n{short}\n[filler picture]")
-    expect run_command("issue out").exit_code == 0
+    expect run_list("{list}\n[picture]\ntitle: Urn\n{short}\n[filler picture]").exit_code == 0
     expect frames_listed() == ["page 4 76 mm 76 mm Urn", "page 5 76 mm 98 mm", "page 7 76 mm 98 mm"]
   })
 }
@@ -185,12 +153,6 @@ test "a line of verse asks for its own spacing to be kept" with scenarios {
   })
 }
 
-fn all_written() -> List<Text> {
-  ["reading-copy.txt", "folding.txt", "01-sheet-1-front.svg", "02-sheet-1-back.svg"].map(
-    name => written(name)
-  )
-}
-
 test "no file depends on a contributor's id, name or contact, or on a file's name" with scenarios {
   with_issue(() => {
     expect run_command("issue out").exit_code == 0
@@ -198,8 +160,7 @@ test "no file depends on a contributor's id, name or contact, or on a file's nam
     write_file("issue/poems/by-alex.txt", rain)
     other =
       list.replace("sam", "alex").replace("Samira Okafor", "Alex Wu").replace("rain.", "by-alex.")
-    write_file("issue/zine.txt", other)
-    expect run_command("issue out").exit_code == 0
+    expect run_list(other).exit_code == 0
     expect all_written() == before
   })
 }
@@ -208,11 +169,9 @@ test "a signed piece is refused, and so is the list itself" with scenarios {
   with_issue(() => {
     write_file("issue/signed.txt", "{rain}\n- Samira Okafor")
     (file, line) = each(("signed.txt", 6), ("zine.txt", 7))
-    write_file("issue/zine.txt", list.replace("poems/rain.txt", file))
-    expect run_command("issue out") == CommandResult {
-      exit_code: 1,
-      stderr: "zine: zine.txt:11: {file}, line {line}: this text would print the private detail on line 7\n",
-    }
+    expect run_list(list.replace("poems/rain.txt", file)) == refused(
+      "zine.txt:11: {file}, line {line}: this text would print the private detail on line 7"
+    )
 
     expect read_file("out/reading-copy.txt") is none
   })
@@ -220,12 +179,9 @@ test "a signed piece is refused, and so is the list itself" with scenarios {
 
 test "the summary tells of blank pages and spare fillers" with scenarios {
   with_issue(() => {
-    write_file("issue/zine.txt", list + spread)
-    expect run_command("issue out").stdout
-      == "8 pages on 2 sheets\n2 pages are blank; a filler could go there\n"
-    write_file("issue/zine.txt", "{list}\n[filler picture]")
-    expect run_command("issue out").stdout
-      == "4 pages on 1 sheet\nno room for the filler at line 15\n"
+    expect run_list(list + spread) == printed([two_sheets, two_blank])
+    expect run_list("{list}\n[filler picture]")
+      == printed([one_sheet, "no room for the filler at line 15"])
   })
 }
 
@@ -235,9 +191,7 @@ test "a mistake is reported with its line, and nothing is written" with scenario
       ("poems/snow.txt", "issue/poems/snow.txt: no such file or folder"),
       ("../secret", "'file' has to be inside the issue's folder, as in poems/rain.txt"),
     )
-    write_file("issue/zine.txt", list.replace("poems/rain.txt", file))
-    expect run_command("issue out")
-      == CommandResult { exit_code: 1, stderr: "zine: zine.txt:14: {message}\n" }
+    expect run_list(list.replace("poems/rain.txt", file)) == refused("zine.txt:14: {message}")
     expect read_file("out/reading-copy.txt") is none
   })
 }
@@ -254,8 +208,7 @@ test "a zine that can't be laid out is refused, and the last edition stays" with
       ),
       ("back: {"word ".repeat(40)}\n{list}", "zine.txt: 'back' doesn't fit on the back cover"),
     )
-    write_file("issue/zine.txt", source)
-    expect run_command("issue out") == CommandResult { exit_code: 1, stderr: "zine: {message}\n" }
+    expect run_list(source) == refused(message)
     expect all_written() == before
   })
 }
@@ -274,8 +227,7 @@ test "a missing list, and help" with scenarios {
 
 // Leaves a two-sheet edition in out/, and a list that now makes one sheet.
 fn withdraw_a_spread() {
-  write_file("issue/zine.txt", list + spread)
-  expect run_command("issue out").exit_code == 0
+  expect run_list(list + spread).exit_code == 0
   write_file("issue/zine.txt", list)
 }
 
@@ -329,35 +281,13 @@ test "two runs at once act as if one ran after the other" with scenarios {
   })
 }
 
-fn make(source: Str, contribution: Str) -> Int {
-  parsed = zine.parse(source, _ => "{contribution}") catch _ { return 0 }
-  laid_out = magazine.lay_out(parsed.zine) catch _ { return 0 }
-  edition.files(laid_out, parsed.zine.printing).size
-}
-
 test "any text, anywhere in the list or a piece, is printed or refused" (at: u16, text: Text) {
   source = list + spread
   cut = Int(at) % source.size
-  _ = tasks.isolated(
-    limits: tasks.Limits { cpu: :total(1s), memory: 1 << 28 },
-    () => make("{source[..cut]}{text}{source[cut..]}", rain) + make(source, text),
-  )
-}
-
-// Runs on a list whose line 4 is `[contributor sam]`, and whose line 5 is the first of `rest`.
-fn run_with_sam(rest: Str, story: Str) -> CommandResult {
-  write_file(
-    "issue/zine.txt",
-    "title: Crumbs\nsheet: A4\nflip: short edge\n[contributor sam]\n{rest}",
-  )
-  write_file("issue/s.txt", story)
-  run_command("issue out")
-}
-
-const sams_story = "[story]\ntitle: One\nby: sam\nfile: s.txt\n"
-
-fn refused(message: Str) -> CommandResult {
-  CommandResult { exit_code: 1, stderr: "zine: {message}\n" }
+  tasks.isolated(limits: tasks.Limits { cpu: :total(1s), memory: 1 << 28 }, () => {
+    _ = edition.made("{source[..cut]}{text}{source[cut..]}", rain) catch _ {}
+    _ = edition.made(source, text) catch _ {}
+  })
 }
 
 test "a note on a contributor's line is refused, and isn't repeated" with scenarios {
@@ -378,14 +308,8 @@ test "a # in a title, a number or a hashtag isn't a note" with scenarios {
     details = "byline: {each("Fan #1", "#1 Fan", "#tempest")}\ncontact: 07700 900123"
     poem = "[poem]\ntitle: Track # one\nby: sam\nfile: s.txt\n"
     expect run_with_sam("{details}\n{poem}", "you          me\nring 07800 900123\n")
-      == CommandResult { exit_code: 0, stdout: "4 pages on 1 sheet\n" }
+      == printed([one_sheet])
   })
-}
-
-fn refused_story(line: Int, detail: Int) -> CommandResult {
-  refused(
-    "zine.txt:7: s.txt, line {line}: this text would print the private detail on line {detail}"
-  )
 }
 
 test "a refusal gives the line on which the first match begins" with scenarios {
@@ -438,13 +362,10 @@ test "part of a private name is warned of, and the edition is written" with scen
     story =
       "Dear J.,\n\nOkafor, Samira, said the register.\nThe samiras met Sam Ira.\nlove, SAMÍRA\n"
     expect run_with_sam("byline: Tempest\nname: Samira J. Okafor\n{sams_story}", story)
-      == CommandResult {
-        exit_code: 0,
-        stdout: "4 pages on 1 sheet\ncheck s.txt for part of the name on line 6: lines 3, 5\n",
-      }
+      == printed([one_sheet, "check s.txt for part of the name on line 6: lines 3, 5"])
 
     warned = all_written()
-    expect run_with_sam("byline: Tempest\n{sams_story}", story).stdout == "4 pages on 1 sheet\n"
+    expect run_with_sam("byline: Tempest\n{sams_story}", story) == printed([one_sheet])
     expect all_written() == warned
   })
 }
@@ -468,25 +389,16 @@ test "warnings are in order of name, and then of file" with scenarios {
       by: sam
       file: a.txt
       """
-    expect run_with_sam(rest, "") == CommandResult {
-      exit_code: 0,
-      stdout: """
-        8 pages on 2 sheets
-        3 pages are blank; a filler could go there
-        check zine.txt for part of the name on line 6: lines 8, 15
-        check z.txt for part of the name on line 6: line 2
-        check a.txt for part of the name on line 6: line 4
-        check z.txt for part of the name on line 9: line 2
-        check a.txt for part of the name on line 9: line 3
-
-        """,
-    }
+    expect run_with_sam(rest, "") == printed([
+      two_sheets,
+      three_blank,
+      "check zine.txt for part of the name on line 6: lines 8, 15",
+      "check z.txt for part of the name on line 6: line 2",
+      "check a.txt for part of the name on line 6: line 4",
+      "check z.txt for part of the name on line 9: line 2",
+      "check a.txt for part of the name on line 9: line 3",
+    ])
   })
-}
-
-fn warnings_in(result: CommandResult) -> List<Text> {
-  expect result.exit_code == 0 and result.stderr == ""
-  result.stdout.lines().filter(line => line.starts_with("check ")).map(line => "{line}")
 }
 
 test "a part is a word of the name, in any script" with scenarios {
@@ -646,21 +558,12 @@ test "no message repeats a private detail, wherever in the list it's typed" with
         var source = lines.map(each => "{each}")
         if key != "name" and key != "contact" { _ = source.remove(at) }
         source.insert(at, slip.replace("KEY", key).replace("*", secret))
-        write_file("issue/zine.txt", source.join("\n"))
-        result = run_command("issue out")
+        result = run_list(source.join("\n"))
         said = (result.stdout + result.stderr).lower_ascii()
         expect not ["samira", "kafor", "7700", "canalkid"].any(part => said.contains(part))
       }
     }
   })
-}
-
-// The pages have 58 columns and 38 rows, and the next line of the list is line 5.
-const a4 = "title: Crumbs\nsheet: A4\nflip: short edge\ntype-size: 10\n"
-
-fn run_list(source: Str) -> CommandResult {
-  write_file("issue/zine.txt", source)
-  run_command("issue out")
 }
 
 test "a picture that's too tall is refused, with the greatest height that fits" with scenarios {
@@ -685,9 +588,8 @@ test "the reading copy shows a shared page as it's printed" with scenarios {
       |                    picture                    |
       +-----------------------------------------------+
       """
-    copy_of_page = written("reading-copy.txt").split_text("\n\n=").get(2)?.cut('\n').1
-    expect copy_of_page
-      == "\nRain\nTempest\n\nIt rains\n  on Canal St\n\nagain\n\n\nUrn\n\n{frame}\n\nTea\n\n\nUrn\n\n{frame}"
+    expect rows_of_page(3).join("\n")
+      == "Rain\nTempest\n\nIt rains\n  on Canal St\n\nagain\n\n\nUrn\n\n{frame}\n\nTea\n\n\nUrn\n\n{frame}"
     expect frames_listed() == ["page 3 124 mm 21 mm Urn", "page 3 124 mm 21 mm Urn"]
   })
 }
@@ -706,16 +608,10 @@ fn poem_of(title: Str, stanzas: [Int]) -> Text {
 
 fn picture_of(title: Str, height: Int) -> Text { "\n[picture]\ntitle: {title}\nheight: {height}\n" }
 
-fn printed(lines: [Str]) -> CommandResult {
-  CommandResult { exit_code: 0, stdout: "{lines.join("\n")}\n" }
-}
-
-const two_blank = "2 pages are blank; a filler could go there"
-
 test "three short poems share a page" with scenarios {
   with_issue(() => {
     expect run_list(a4_shared + poem_of("One", [3]) + poem_of("Two", [3]) + poem_of("Three", [3]))
-      == printed(["4 pages on 1 sheet", "page 3 is shared by the pieces at lines 7, 11, 15"])
+      == printed([one_sheet, "page 3 is shared by the pieces at lines 7, 11, 15"])
   })
 }
 
@@ -723,11 +619,8 @@ test "a poem that fits on one page shares only if all of it fits" with scenarios
   with_issue(() => {
     fitting = poem_of("One", [18]) + poem_of("Two", [4, 4, 4])
     a_row_over = poem_of("Three", [18]) + poem_of("Four", [4, 4, 5])
-    expect run_list(a4_shared + fitting + a_row_over) == printed([
-      "8 pages on 2 sheets",
-      two_blank,
-      "page 3 is shared by the pieces at lines 7, 11",
-    ])
+    expect run_list(a4_shared + fitting + a_row_over)
+      == printed([two_sheets, two_blank, "page 3 is shared by the pieces at lines 7, 11"])
   })
 }
 
@@ -738,7 +631,7 @@ test "a longer poem shares if its first stanza fits, or two rows of a tall one" 
       + poem_of("Three", [40])
       + poem_of("Four", [1])
     expect run_list(a4_shared + poems) == printed([
-      "8 pages on 2 sheets",
+      two_sheets,
       "1 page is blank; a filler could go there",
       "page 3 is shared by the pieces at lines 7, 11",
       "page 4 is shared by the pieces at lines 11, 15",
@@ -755,7 +648,7 @@ test "a story runs on from a shared page, and warnings come last" with scenarios
       + "{poem_of("One", [29])}\n[story]\ntitle: Two\nby: jo\nfile: p1.txt\n"
       + "{poem_of("Three", [24])}\n[story]\ntitle: Four\nby: jo\nfile: p3.txt\n"
     expect run_list(source) == printed([
-      "8 pages on 2 sheets",
+      two_sheets,
       two_blank,
       "page 3 is shared by the pieces at lines 11, 15",
       "page 4 is shared by the pieces at lines 15, 20",
@@ -770,7 +663,7 @@ test "small pictures share a page, to the last row" with scenarios {
     a_row_over = picture_of("Three", 60) + picture_of("Four", 83)
     expect run_list("{a4_shared}{fitting}{a_row_over}{picture_of("Five", 1)}caption: A stamp.\n")
       == printed([
-        "8 pages on 2 sheets",
+        two_sheets,
         two_blank,
         "page 3 is shared by the pieces at lines 7, 11",
         "page 5 is shared by the pieces at lines 19, 23",
@@ -815,7 +708,6 @@ test "share-pages is yes or no" with scenarios {
 }
 
 const a4_marked = "{a4}mark-continued: yes\n"
-const three_blank = "3 pages are blank; a filler could go there"
 
 fn story_row(number: Int) -> Text {
   "Row {number.zero_pad(2)} of the story goes on right up to the far margin."
@@ -828,19 +720,10 @@ fn story_of(title: Str, rows: Int) -> Text {
   "\n[story]\ntitle: {title}\nfile: story.txt\n"
 }
 
-fn rows_of_page(number: Int) -> List<Text> {
-  written("reading-copy.txt")
-    .split_text("\n\n=")
-    .list()[number - 1]
-    .lines()
-    .map(row => "{row}")
-    .split_off(2)
-}
-
 test "a continued row takes two of a page's rows, on the sheets and in the reading copy"
     with scenarios {
   with_issue(() => {
-    expect run_list(a4_marked + story_of("Tram", 73)) == printed(["8 pages on 2 sheets", two_blank])
+    expect run_list(a4_marked + story_of("Tram", 73)) == printed([two_sheets, two_blank])
     expect rows_of_page(2) == ["Contents", "", "Tram {".".repeat(51)} 3"]
     expect rows_of_page(3)[..3] == ["Tram", "", story_row(1)]
     expect rows_of_page(4)[..3] == ["Tram (continued)", "", story_row(37)]
@@ -855,7 +738,7 @@ test "a continued row takes two of a page's rows, on the sheets and in the readi
 test "a title that would make the row too wide is left out of it" with scenarios {
   with_issue(() => {
     expect run_list(a4_marked + story_of("The Night That We All Missed the Last Tram to Bury", 72))
-      == printed(["8 pages on 2 sheets", three_blank])
+      == printed([two_sheets, three_blank])
     expect rows_of_page(4)[..3] == ["(continued)", "", story_row(37)]
   })
 }
@@ -863,7 +746,7 @@ test "a title that would make the row too wide is left out of it" with scenarios
 test "mark-continued: no is the same as leaving it out" with scenarios {
   with_issue(() => {
     expect run_list("{a4}mark-continued: No\n{story_of("Tram", 73)}")
-      == printed(["8 pages on 2 sheets", three_blank])
+      == printed([two_sheets, three_blank])
     expect rows_of_page(4)[0] == story_row(37)
     with_no = written(".made-by-zine")
     expect run_list(a4 + story_of("Tram", 73)).exit_code == 0
@@ -874,7 +757,7 @@ test "mark-continued: no is the same as leaving it out" with scenarios {
 test "a marked poem may need another page" with scenarios {
   with_issue(() => {
     expect run_list(a4_marked + poem_of("Rain", List.filled(25, 2)))
-      == printed(["8 pages on 2 sheets", two_blank])
+      == printed([two_sheets, two_blank])
     expect rows_of_page(5) == ["Rain (continued)", "", "verse 25, line 1", "verse 25, line 2"]
   })
 }
@@ -882,20 +765,17 @@ test "a marked poem may need another page" with scenarios {
 test "the next piece's opening has to fit in the rows that a marked page has left" with scenarios {
   with_issue(() => {
     both = "{a4_shared}mark-continued: yes\n"
-    expect run_list(both + story_of("Tram", 65) + poem_of("Quiz", [3])) == printed([
-      "8 pages on 2 sheets",
-      three_blank,
-      "page 4 is shared by the pieces at lines 8, 12",
-    ])
+    expect run_list(both + story_of("Tram", 65) + poem_of("Quiz", [3]))
+      == printed([two_sheets, three_blank, "page 4 is shared by the pieces at lines 8, 12"])
     expect run_list(both + story_of("Tram", 66) + poem_of("Quiz", [3]))
-      == printed(["8 pages on 2 sheets", two_blank])
+      == printed([two_sheets, two_blank])
   })
 }
 
 test "a spread isn't marked, so it still holds two full pages" with scenarios {
   with_issue(() => {
     expect run_list(a4_marked + story_of("Tram", 74).replace("[", "[spread "))
-      == printed(["8 pages on 2 sheets", three_blank])
+      == printed([two_sheets, three_blank])
     expect not written("reading-copy.txt").contains("continued")
   })
 }
@@ -914,8 +794,6 @@ test "mark-continued is yes or no" with scenarios {
       == refused("zine.txt:5: 'mark-continued' is 'yes' or 'no'")
   })
 }
-
-const one_sheet = "4 pages on 1 sheet"
 
 test "a name that the byline has only inside a longer word is still guarded" with scenarios {
   with_issue(() => {
@@ -973,7 +851,7 @@ test "short words aren't cut in two when the spaces aren't plain ones" with scen
     ]
     story = List.filled(24, rows.join(" ")).join(" ").replace(" ", space)
     expect run_with_sam("byline: Tempest\n{sams_story}", story)
-      == printed(["8 pages on 2 sheets", three_blank])
+      == printed([two_sheets, three_blank])
     expect rows_of_page(3)[3] == rows[0].replace(" ", space)
   })
 }
@@ -993,7 +871,7 @@ test "a story from a word processor has a paragraph for each line" with scenario
     tram = "We met on the towpath after the last tram had gone, and for a long while neither of us said anything."
     talk = "{"\"Hi,\" she said.\n\"Hello.\"\n".repeat(8)}\"Hi,\" she said.\n"
     expect run_with_sam("byline: Tempest\n{sams_story}", "{tram}\n{talk}")
-      == printed(["8 pages on 2 sheets", three_blank])
+      == printed([two_sheets, three_blank])
     expect rows_of_page(3)[5..9] == ["", "\"Hi,\" she said.", "", "\"Hello.\""]
 
     // With "bus", the line has just 100 characters.
