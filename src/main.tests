@@ -92,6 +92,15 @@ test "a file that the editor added or changed is never lost" with scenarios {
   })
 }
 
+test "a folder of the editor's own, with no edition in it, isn't replaced" with scenarios {
+  with_issue(() => {
+    write_file("out/notes.txt", "Buy staples.\n")
+    result = run_command("issue out")
+    expect result.exit_code == 3 and result.stdout == "" and result.stderr.contains("notes.txt")
+    expect written("notes.txt") == "Buy staples.\n"
+  })
+}
+
 test "the issue's own folder can't be the output" with scenarios {
   with_issue(() => {
     expect run_command("issue {each("issue", "issue/poems", "issue/zine.txt", ".")}").exit_code == 3

@@ -7,6 +7,7 @@ import ./helpers {
 
 const a4_shared = "{a4}share-pages: yes\n"
 const a4_marked = "{a4}mark-continued: yes\n"
+const a4_shared_and_marked = "{a4_shared}mark-continued: yes\n"
 
 // Writes a poem whose stanzas have these numbers of lines, and returns its four lines of the list.
 fn poem_of(title: Str, stanzas: [Int]) -> Text {
@@ -86,6 +87,22 @@ test "a picture that's too tall is refused, with the greatest height that fits" 
     )
     expect run_list("{picture}164\n").exit_code == 0
     expect frames_listed() == ["page 3 122 mm 164 mm One"]
+  })
+}
+
+test "a spread is refused if its whole stanzas need a third page" with scenarios {
+  with_issue(() => {
+    expect run_list(a4 + poem_of("One", [20, 20, 20]).replace("[", "[spread "))
+      == refused("zine.txt:6: a spread has two pages, but this one needs 3")
+  })
+}
+
+test "fillers take the spare pages on both sides of a spread, and add no sheet" with scenarios {
+  with_issue(() => {
+    letter = "title: Crumbs\nsheet: Letter\nflip: long edge"
+    poem = poem_of("One", [1]).replace("[", "[spread ")
+    expect run_list(letter + poem + "[filler picture]\n".repeat(4))
+      == printed([two_sheets, "no room for the filler at line 10"])
   })
 }
 
@@ -260,11 +277,19 @@ test "a marked poem may need another page" with scenarios {
 
 test "the next piece's opening has to fit in the rows that a marked page has left" with scenarios {
   with_issue(() => {
-    both = "{a4_shared}mark-continued: yes\n"
-    expect run_list(both + story_of("Tram", 65) + poem_of("Quiz", [3]))
+    expect run_list(a4_shared_and_marked + story_of("Tram", 65) + poem_of("Quiz", [3]))
       == printed([two_sheets, three_blank, "page 4 is shared by the pieces at lines 8, 12"])
-    expect run_list(both + story_of("Tram", 66) + poem_of("Quiz", [3]))
+    expect run_list(a4_shared_and_marked + story_of("Tram", 66) + poem_of("Quiz", [3]))
       == printed([two_sheets, two_blank])
+  })
+}
+
+test "nothing joins a marked page that its stanza has filled" with scenarios {
+  with_issue(() => {
+    expect run_list(a4_shared_and_marked + poem_of("One", [37]) + poem_of("Two", [3]))
+      == printed([two_sheets, two_blank])
+    expect rows_of_page(4)[..2] == ["One (continued)", "verse 1, line 1"]
+    expect rows_of_page(5)[0] == "Two"
   })
 }
 

@@ -64,6 +64,21 @@ test "one member's name may be public while another's is guarded" with scenarios
   })
 }
 
+test "an apostrophe inside a byline's word doesn't make its end public" with scenarios {
+  with_issue(() => {
+    expect run_with_sam("byline: Ra'ed\nname: Ed\n{sams_story}", "A story by Ra'ed.\nLove, Ed\n")
+      == refused_story(2, 6)
+  })
+}
+
+test "in Korean, a name counts inside a longer word, in a byline as in a text" with scenarios {
+  with_issue(() => {
+    people = "byline: 민수진\nname: 민수\n[contributor b]\nbyline: Tempest\nname: 김 민준"
+    expect run_with_sam("{people}\n{sams_story}", "민수\n민준이가 왔다\n")
+      == printed([one_sheet, "check s.txt for part of the name on line 9: line 2"])
+  })
+}
+
 // Refusals
 
 test "a signed piece is refused, and so is the list itself" with scenarios {
@@ -300,6 +315,7 @@ test "a mistake's message doesn't repeat a private name" with scenarios {
   with_issue(() => {
     (mistake, message) = each(
       ("[picture]\ntitle: T\nby: Sam Okafor", "9: there's no [contributor ...]"),
+      ("[story]\ntitle: One\nby: Okafor\nfile: s.txt", "9: there's no [contributor ...]"),
       ("[contributor sam]\nbyline: S", "7: there's already a contributor '...'"),
       ("Okafor:", "7: '...' is empty"),
       (
