@@ -1,6 +1,6 @@
 // Decides which pieces begin on the page where the piece before them ended.
 import ./binding { Run }
-import ./flow
+import ./flow { Block }
 import ./page { Line, is_tidy }
 import ./paper { Grid }
 import ./typeset
@@ -17,88 +17,16 @@ pub fn runs(listed: [Piece], shares_pages: Bool, grid: Grid, headroom: Size = 0)
   claim if succeeds { result.size == listed.size and binding.can_be_bound(result) }
   claim if succeeds {
     every at, piece in listed {
-      typeset.piece_pages(piece, grid, result[at].top, headroom) returns pages
-        and result[at].pages == pages
-        and result[at].is_spread == (piece.role == :spread)
-        and result[at].top < grid.rows
+      is_run_of(piece, result[at], grid, headroom)
         and shares_fairly(listed, result, shares_pages, at)
-    }
-  }
-
-  // What `piece_pages` says of its pages holds for each run.
-  claim if succeeds {
-    every at, piece in listed {
-      is_run_of(piece, typeset.heading(piece, grid), result[at], grid, headroom)
-    }
-  }
-
-  claim if succeeds {
-    every at, piece in listed {
-      if piece.body is :poem(text) {
-        typeset.keeps_whole(
-          typeset.heading(piece, grid),
-          typeset.stanzas(text, grid),
-          grid.rows,
-          result[at].pages,
-        )
-          and if piece.role == :ordinary {
-            flow.have_headroom(result[at].pages, headroom, typeset.stanzas(text, grid), grid.rows)
-          }
-      }
-    }
-  }
-
-  // Sharing never splits a poem that fits on one page.
-  claim if succeeds {
-    every at, piece in listed {
-      if piece.role == :ordinary and piece.body is :poem(text) {
-        rows = typeset.unbroken_rows(typeset.heading(piece, grid), typeset.stanzas(text, grid))
-        if rows <= grid.rows { result[at].pages.size == 1 }
-      }
     }
   }
 
   var set = List<Run>()
   for at, piece in listed {
     invariant set.size == at and binding.can_be_bound(set)
-
-    // Each earlier run is its piece as `piece_pages` set it, which the rest follows from.
-    invariant every done in 0..at {
-      typeset.piece_pages(listed[done], grid, set[done].top, headroom) returns pages
-        and set[done].pages == pages
-    }
-
-    invariant every done in 0..at {
-      set[done].is_spread == (listed[done].role == :spread)
-        and set[done].top < grid.rows
-        and shares_fairly(listed, set, shares_pages, done)
-    }
-
-    invariant every done in 0..at {
-      if listed[done].role == :ordinary and listed[done].body is :poem(text) {
-        rows =
-          typeset.unbroken_rows(typeset.heading(listed[done], grid), typeset.stanzas(text, grid))
-        if rows <= grid.rows { set[done].pages.size == 1 }
-      }
-    }
-
-    invariant every done in 0..at {
-      is_run_of(listed[done], typeset.heading(listed[done], grid), set[done], grid, headroom)
-    }
-
-    invariant every done in 0..at {
-      if listed[done].body is :poem(text) {
-        typeset.keeps_whole(
-          typeset.heading(listed[done], grid),
-          typeset.stanzas(text, grid),
-          grid.rows,
-          set[done].pages,
-        )
-          and if listed[done].role == :ordinary {
-            flow.have_headroom(set[done].pages, headroom, typeset.stanzas(text, grid), grid.rows)
-          }
-      }
-    }
+    invariant every done in 0..at { is_run_of(listed[done], set[done], grid, headroom) }
+    invariant every done in 0..at { shares_fairly(listed, set, shares_pages, done) }
 
     top = if shares_pages and at > 0 and may_follow(piece, listed[at - 1]) {
       first_row(piece, set[at - 1].bottom(), grid)
@@ -142,17 +70,56 @@ pub fn shared_pages(listed: [Piece], set: [Run], starts: [Int]) -> List<SharedPa
   pages
 }
 
-pub spec fn is_run_of(piece: Piece, head: [Line], run: Run, grid: Grid, headroom: Int) -> Bool {
-  run.pages.size >= 1
-    and typeset.line_letters(flow.all_lines(run.pages)) == typeset.piece_letters(piece)
-    and (every page in run.pages { is_tidy(page, grid.rows) })
-    and (head.size == 0 or run.pages[0].lines.get(run.top) == head[0])
-    and if piece.role == :spread {
+// The run is the piece as `piece_pages` sets it, and keeps the rules for its kind of piece. Unlike
+// a claim, a spec function has to say that the code that it calls returns.
+spec fn is_run_of(piece: Piece, run: Run, grid: Grid, headroom: Size) -> Bool {
+  typeset.piece_pages(piece, grid, run.top, headroom) returns pages
+    and typeset.heading(piece, grid) returns _
+    and run.pages == pages
+    and has_pages_for_role(piece, run)
+    and shows_piece(piece, typeset.heading(piece, grid), run, grid.rows)
+    and match piece.body {
+      :story(_) => is_story_run(run, grid.rows, headroom)
+      :poem(text) => typeset.stanzas(text, grid) returns _
+        and is_poem_run(
+          typeset.heading(piece, grid),
+          typeset.stanzas(text, grid),
+          run,
+          grid.rows,
+          headroom,
+        )
+      :picture(_, _) => run.is_spread or run.pages.size == 1
+    }
+}
+
+spec fn has_pages_for_role(piece: Piece, run: Run) -> Bool {
+  run.is_spread == (piece.role == :spread)
+    and if run.is_spread {
       run.pages.size == 2
     } else {
-      (piece.body is not :picture(_, _) or run.pages.size == 1)
-        and (piece.body is not :story(_) or flow.have_headroom(run.pages, headroom, [], grid.rows))
-        and every index in 1..run.pages.size { run.pages[index].frames == [] }
+      every index in 1..run.pages.size { run.pages[index].frames == [] }
+    }
+}
+
+// The title is on the run's top row, all of the text follows, and nothing overlaps or overflows.
+spec fn shows_piece(piece: Piece, head: [Line], run: Run, rows: Int) -> Bool {
+  run.top < rows
+    and run.pages.size >= 1
+    and (head.size == 0 or run.pages[0].lines.get(run.top) == head[0])
+    and typeset.line_letters(flow.all_lines(run.pages)) == typeset.piece_letters(piece)
+    and every page in run.pages { is_tidy(page, rows) }
+}
+
+spec fn is_story_run(run: Run, rows: Int, headroom: Int) -> Bool {
+  run.is_spread or flow.have_headroom(run.pages, headroom, [], rows)
+}
+
+// A stanza that fits on one page isn't split, and nor is a whole poem that does.
+spec fn is_poem_run(head: [Line], stanzas: [Block], run: Run, rows: Int, headroom: Int) -> Bool {
+  typeset.keeps_whole(head, stanzas, rows, run.pages)
+    and if not run.is_spread {
+      flow.have_headroom(run.pages, headroom, stanzas, rows)
+        and if typeset.unbroken_rows(head, stanzas) <= rows { run.pages.size == 1 }
     }
 }
 
