@@ -30,13 +30,14 @@ pub fn lay_out(zine: Zine) -> Magazine {
     result.grid == paper.grid(zine.printing.sheet, zine.printing.points)
   }
 
-  // Each listed piece is between the covers, in the editor's order, and no two have the same row.
+  // Each listed piece has one run, and one page on which it starts.
   claim if succeeds {
     result.runs.size == listed_pieces(zine).size
       and result.starts.size == result.runs.size
       and result.unmarked.size == result.runs.size
   }
 
+  // Each listed piece is between the covers, in the editor's order, and no two have the same row.
   claim if succeeds {
     every at, run in result.runs {
       result.starts[at] >= 3
@@ -46,8 +47,8 @@ pub fn lay_out(zine: Zine) -> Magazine {
     }
   }
 
-  // It's printed just as it was set. Only the empty rows above its title give way to other pieces,
-  // and only an empty first row of a later page to a "continued" row, if the list asks for those.
+  // Marking changes a piece only by writing "continued" in the empty first row of a later page,
+  // and only if the list asks for that.
   claim if succeeds {
     every at, piece in listed_pieces(zine) {
       if zine.marks_continued {
@@ -58,6 +59,8 @@ pub fn lay_out(zine: Zine) -> Magazine {
     }
   }
 
+  // Each piece's run is printed just as it was set and marked. Only the empty rows above its title
+  // give way to other pieces.
   claim if succeeds {
     binding.can_be_bound(result.runs) and every at, piece in listed_pieces(zine) {
       result.unmarked[at].pages == typeset.piece_pages(
@@ -69,8 +72,8 @@ pub fn lay_out(zine: Zine) -> Magazine {
     }
   }
 
-  // Those rows are on every later page of a story or a poem, with an empty row below, as far as a
-  // stanza that fits on the page leaves room.
+  // With `mark-continued`, every later page of a story or a poem has room for a "continued" row
+  // and an empty row, unless a stanza that fits on the page needs one or both.
   claim if succeeds and zine.marks_continued {
     every at, piece in listed_pieces(zine) {
       pages = result.unmarked[at].pages
@@ -85,7 +88,8 @@ pub fn lay_out(zine: Zine) -> Magazine {
     }
   }
 
-  // Otherwise its pages have just its title, its bylines and its text, letter for letter.
+  // Apart from "continued" rows, a piece's pages have just its title, its bylines and its text,
+  // letter for letter.
   claim if succeeds {
     every at, piece in listed_pieces(zine) {
       typeset.line_letters(flow.all_lines(result.unmarked[at].pages))
@@ -93,7 +97,7 @@ pub fn lay_out(zine: Zine) -> Magazine {
     }
   }
 
-  // Its title is on the page where it's said to start.
+  // A piece's title is on the page where the piece is said to start.
   claim if succeeds {
     every at, piece in listed_pieces(zine) {
       if typeset.heading(piece, result.grid).first() is some(title) {
@@ -102,7 +106,7 @@ pub fn lay_out(zine: Zine) -> Magazine {
     }
   }
 
-  // A page is shared only as the list allows, and no picture or one-page poem is split.
+  // A page is shared only as the list allows, and no picture is split.
   claim if succeeds {
     every at, piece in listed_pieces(zine) {
       sharing.shares_fairly(listed_pieces(zine), result.runs, zine.shares_pages, at)
@@ -112,6 +116,7 @@ pub fn lay_out(zine: Zine) -> Magazine {
     }
   }
 
+  // A poem that fits on one page is never split.
   claim if succeeds {
     every at, piece in listed_pieces(zine) {
       if piece.role == :ordinary and piece.body is :poem(text) {
@@ -159,7 +164,7 @@ pub fn lay_out(zine: Zine) -> Magazine {
       )
   }
 
-  // The covers have just their own text, and any other page is blank or is one whole filler.
+  // The covers have just their own text.
   claim if succeeds {
     typeset.line_letters(result.pages[0].lines)
         == wrap.letters(zine.cover.title) + wrap.letters(zine.cover.subtitle else "")
@@ -167,6 +172,8 @@ pub fn lay_out(zine: Zine) -> Magazine {
         == wrap.letters(zine.cover.back else "")
   }
 
+  // Between the contents and the back cover, a page with no listed piece is blank, or is one whole
+  // filler.
   claim if succeeds {
     every index in 1 + result.contents_size..result.pages.size - 1 {
       binding.is_in_a_run(index + 1, result.runs, result.starts, result.runs.size)
@@ -184,9 +191,9 @@ pub fn lay_out(zine: Zine) -> Magazine {
   listed = zine.pieces.filter(piece => piece.role != :filler)
   fillers = zine.pieces.filter(piece => piece.role == :filler)
   headroom = if zine.marks_continued { continued.headroom } else { 0 }
-  unmarked = sharing.runs(listed, zine.shares_pages, grid, headroom)
-  spec as_set = unmarked
-  runs = if zine.marks_continued { continued.mark(listed, unmarked, grid) } else { unmarked }
+  var runs = sharing.runs(listed, zine.shares_pages, grid, headroom)
+  spec unmarked = runs
+  if zine.marks_continued { runs = continued.mark(listed, runs, grid) }
   filler_pages = fillers.map(piece => typeset.piece_pages(piece, grid)[0])
   prove every at, page in filler_pages { is_a_filler(page, zine) and is_tidy(page, grid.rows) } by {
     prove typeset.piece_pages(fillers[at], grid) == [page]
@@ -208,7 +215,7 @@ pub fn lay_out(zine: Zine) -> Magazine {
     shared_pages: sharing.shared_pages(listed, runs, book.first_pages),
     contents_size: proof_only(front.size - 1),
     runs: proof_only(runs),
-    unmarked: proof_only(as_set),
+    unmarked: proof_only(unmarked),
     starts: proof_only(book.first_pages),
   }
 }
