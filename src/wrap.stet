@@ -1,4 +1,6 @@
 // Breaks fixed-width text into lines. A wide character, such as most emoji, takes two columns.
+//
+// A "space" here is any that Unicode calls white space, and a "plain" one is ASCII's.
 part proofs/wrap
 
 import unicode
@@ -8,6 +10,10 @@ import ./sections
 pub type Columns = Int where it >= 2
 
 const hanging_indent = 2
+
+const no_break_space = "\u{a0}"
+const figure_space = "\u{2007}"
+const narrow_no_break_space = "\u{202f}"
 
 // Wraps running text. Any run of plain spaces or line breaks in it counts as one space.
 pub fn prose(text: Str, columns: Columns) -> List<Text> {
@@ -29,10 +35,23 @@ pub fn verse(line: Str, columns: Columns) -> List<Text> {
   typed = without_end_spaces(line)
   if unicode.display_width(typed) <= columns { return [typed] }
 
-  words = typed.trim_start()
-  proof trimming_keeps_letters(typed)
-  indent = min(typed.size - words.size, columns / 3)
-  break_lines(words, columns, indent, indent + hanging_indent)
+  // Only plain spaces set the indent of every line. Any others are text, for the first line alone.
+  text = without_plain_indent(typed)
+  indent = min(typed.size - text.size, columns / 3)
+  break_lines(text, columns, indent, indent + hanging_indent)
+}
+
+fn without_plain_indent(line: Str) -> Str {
+  claim letters(result) == letters(line)
+
+  proof trimming_keeps_letters(line)
+  line.trim_start()
+}
+
+fn without_start_spaces(text: Str) -> Str {
+  claim letters(result) == letters(text)
+
+  unicode.split_prefix_where(text, char => char.is_space()).1
 }
 
 // Drops the spaces after the last thing that can be seen. Other invisible characters there are
@@ -101,7 +120,8 @@ pub fn expand_tabs(line: Str) -> Text {
 fn break_lines(text: Str, columns: Int, first_indent: Int, later_indent: Int) -> List<Text> {
   claim all_letters(result) == letters(text)
 
-  var lines = List<Text>(), rest = without_crowding_spaces(text, columns - first_indent)
+  var lines = List<Text>(), rest = text
+  if is_indent_in_the_way(text, columns - first_indent) { rest = without_start_spaces(text) }
   while not rest.is_empty() {
     invariant all_letters(lines) + letters(rest) == letters(text)
 
@@ -111,28 +131,23 @@ fn break_lines(text: Str, columns: Int, first_indent: Int, later_indent: Int) ->
     prove rest == line + after
     proof spaces_have_no_letters(" ".repeat(indent))
     lines.push(" ".repeat(indent) + without_end_spaces(line))
-    rest = trim_start(after)
+    rest = without_start_spaces(after)
   }
 
   lines
 }
 
-// Text may be indented with other spaces than plain ones. They're dropped if they'd have a line to
-// themselves, or would cut a word that fits without them.
-fn without_crowding_spaces(text: Str, columns: Int) -> Str {
-  claim letters(result) == letters(text)
+// Whether the spaces that the text begins with would have a line to themselves, or would cut a word
+// that fits without them.
+fn is_indent_in_the_way(text: Str, columns: Int) -> Bool {
+  (indent, words) = unicode.split_prefix_where(text, char => char.is_space())
+  if indent.is_empty() { return false }
+  if words.is_empty() { return true }
 
-  words = trim_start(text)
-  if words.size == text.size { return text }
   (word, _) = unicode.split_prefix_where(words, char => not char.is_space())
-  least = if unicode.display_width(word) <= columns {
-    word
-  } else {
-    unicode.first_graphemes(word, 1)
-  }
-
-  first = text[..text.size - words.size + least.size]
-  if not word.is_empty() and unicode.display_width(first) <= columns { text } else { words }
+  is_cut_anyway = unicode.display_width(word) > columns
+  must_fit = if is_cut_anyway { unicode.first_graphemes(word, 1) } else { word }
+  unicode.display_width(text[..indent.size + must_fit.size]) > columns
 }
 
 // Returns the size of the first line in bytes, which may include spaces that overhang its end. It
@@ -141,18 +156,14 @@ fn line_end(text: Str, columns: Columns) -> Int {
   var end = 0, width = 0, has_word = false, last_space: Int? = none, last_no_break: Int? = none
   for grapheme in unicode.graphemes(text) {
     width += unicode.display_width(grapheme)
-    if not trim_start(grapheme).is_empty() {
+    if not without_start_spaces(grapheme).is_empty() {
       if width > columns {
         return last_space else last_no_break else if end > 0 { end } else { first_char_size(text) }
       }
 
       has_word = true
     } else if has_word {
-      if grapheme is "\u{a0}" | "\u{2007}" | "\u{202f}" {
-        last_no_break = end
-      } else {
-        last_space = end
-      }
+      if is_no_break(grapheme) { last_no_break = end } else { last_space = end }
     }
 
     end += grapheme.size
@@ -161,11 +172,8 @@ fn line_end(text: Str, columns: Columns) -> Int {
   end
 }
 
-// Unlike a Str's own method, this knows every kind of space.
-fn trim_start(text: Str) -> Str {
-  claim letters(result) == letters(text)
-
-  unicode.split_prefix_where(text, char => char.is_space()).1
+fn is_no_break(space: Str) -> Bool {
+  space == no_break_space or space == figure_space or space == narrow_no_break_space
 }
 
 // A cluster of joined characters can be wider than a line, and then it has to be taken apart.
