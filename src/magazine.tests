@@ -1,6 +1,6 @@
 import unicode
 import ./contributors { Roster }
-import ./page { Line, Part, Style }
+import ./page { Line, Style, frame_parts }
 import ./paper { Points, Sheet }
 import ./sections { Field }
 import ./sharing { SharedPage }
@@ -62,8 +62,6 @@ fn Page.words(self) -> List<Text> {
   @lines.flat_map(line => line.text.words().map(word => "{word}"))
 }
 
-fn Page.parts(self) -> List<Part> { @frames.map(frame => frame.part) }
-
 fn Magazine.page_with_title(self, id: Int) -> Int {
   1 + (@pages.find_where(page => page.lines.first()?.text == "T{id}") else panic("it's missing"))
 }
@@ -94,7 +92,10 @@ fn check_rules(drafts: [Draft], sheet: Sheet, points: Points) {
     start = magazine.page_with_title(id)
     expect magazine.listed_page(id) == start
     if draft is :spread_picture | :spread_poem { expect start % 2 == 0 }
-    if draft is :spread_picture { expect magazine.pages[start].parts() == [:right_half] }
+    if draft is :spread_picture {
+      expect frame_parts(magazine.pages[start - 1..=start]) == [[:left_half], [:right_half]]
+    }
+
     if piece(id, draft).body is :story(body) | :poem(body) {
       for word in body.words() { written.push(word) }
     }
@@ -235,7 +236,7 @@ fn check_offers(offers: [Offer], sheet: Sheet, points: Points) {
     expect found[1..].map(lines => lines.map(line => line.text)) == offer.stanzas()
     if offer.is_spread() { expect starts[at] % 2 == 0 }
     if offer.work == :spread_picture {
-      expect pages[..2].map(page => page.parts()) == [[:left_half], [:right_half]]
+      expect frame_parts(pages[..2]) == [[:left_half], [:right_half]]
     }
   }
 }

@@ -1,4 +1,4 @@
-import ./page { Part }
+import ./page { frame_parts }
 import ./paper { Points, Sheet }
 import ./zine { Body, Role }
 
@@ -12,8 +12,6 @@ fn set(role: Role, body: Body) -> List<Page> {
 fn texts(pages: [Page]) -> List<Text> {
   pages.map(page => page.lines.map(line => line.text).join("/"))
 }
-
-fn Page.parts(self) -> List<Part> { @frames.map(frame => frame.part) }
 
 test "a story's lines are joined and wrapped, and a poem's are kept" {
   text = "one\ntwo three four five\n \n\u{a0}\n\tsix"
@@ -45,9 +43,8 @@ test "a picture takes the rows between its title and its caption" {
 }
 
 test "a spread has both halves of a picture, or a picture space opposite a short text" {
-  expect set(:spread, :picture(none, none)).map(page => page.parts())
-    == [[:left_half], [:right_half]]
-  expect set(:spread, :poem("a")).map(page => page.parts()) == [[], [:whole]]
+  expect frame_parts(set(:spread, :picture(none, none))) == [[:left_half], [:right_half]]
+  expect frame_parts(set(:spread, :poem("a"))) == [[], [:whole]]
 }
 
 test "what doesn't fit is refused, and never cut" {
