@@ -7,9 +7,12 @@ import ./privacy/tokens { Tokens }
 import ./sections { Field, Problem, Section }
 
 // Only this module can make one, so a piece can't be credited with any other text.
-pub type Byline { pub readonly text: Text }
+pub type Byline { pub readonly text: Text, line: Int }
 
 pub type Roster { bylines: Map<Text, Byline> = Map(), private: Search = Search.new() }
+
+// A text's first private detail, or if it has none, all the parts of private names that it has.
+pub type Found = detail(Match) | name_parts(List<Match>)
 
 pub fn Roster.new() -> Roster {
   claim every id: Text { result.byline_of(id) is none }
@@ -51,7 +54,7 @@ pub fn Roster.add(edit self, id: Str, section: Section) {
   chosen = section.optional("byline") else fail section.problem(
     "'byline' is missing; ask what they'd like, or write 'byline: Anonymous'"
   )
-  @bylines[id] = Byline { text: chosen.value }
+  @bylines[id] = Byline { text: chosen.value, line: chosen.line }
 
   signature = Tokens.of(chosen.value)
   for name in section.all("name") {
@@ -83,31 +86,19 @@ fn has_note(value: Str) -> Bool {
   false
 }
 
-// Refuses text that has anyone's private name or contact detail. The message doesn't repeat it.
-// Otherwise, returns the parts of private names that it has.
-pub fn Roster.check_printable(
-  self,
-  text: Str,
-  what: Str,
-  line: Int?,
-  file: Str? = none,
-) -> List<Match> {
+pub fn Roster.search(self, text: Str) -> Found {
   tokens = Tokens.of(text)
-  if @private.first_detail(tokens) is some(found) {
-    place = if file is some(name) { "{name}, line {found.line}: " } else { "" }
-    fail Problem {
-      line,
-      message: "{place}{what} would print the private detail on line {found.detail_line}",
-    }
-  }
-
-  @private.all_name_parts(tokens)
+  if @private.first_detail(tokens) is some(first) { return :detail(first) }
+  :name_parts(@private.all_name_parts(tokens))
 }
 
 // A byline is never refused. It can only have parts of other people's names, since the words in it
-// aren't taken for its owner's.
-pub fn Roster.parts_in_byline(self, byline: Str) -> List<Match> {
-  @private.all_name_parts(Tokens.of(byline))
+// aren't taken for its owner's. Each match has its byline's line in the list.
+pub fn Roster.name_parts_in_bylines(self) -> List<Match> {
+  @bylines.values().flat_map(byline => {
+    parts = @private.all_name_parts(Tokens.of(byline.text))
+    parts.map(part => Match { ..part, line: byline.line })
+  })
 }
 
 // Puts back what a message withheld, unless it may be private. The list has a mistake, so there's

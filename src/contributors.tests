@@ -10,6 +10,20 @@ fn Roster.credited(self, ids: Str) -> List<Text> {
   @credit(Field { key: "by", value: ids, line: 9 }).map(byline => byline.text)
 }
 
+// Each number is the line of a `name` or a `contact`.
+type Verdict = refused(Int) | warned(List<Int>) | clear
+
+// `details` follow a contributor's heading, which is line 1.
+fn verdict(details: Str, text: Str) -> Verdict {
+  match roster("[contributor c]\n{details}").search(text) {
+    :detail(found) => :refused(found.detail_line)
+    :name_parts([]) => :clear
+    :name_parts(parts) => :warned(parts.map(part => part.detail_line))
+  }
+}
+
+fn is_refused(details: Str, text: Str) -> Bool { verdict(details, text) is :refused(_) }
+
 const two = """
   [contributor sam]
   name: Samira Okafor
@@ -45,12 +59,9 @@ test "a name is public just when its owner's byline has it as a word" (gaps: [Ga
   var byline = "A"
   for at, letter in ["J", "o", "a", "n", "B"] { byline.add("{gaps[at].text}{letter}") }
 
-  people = roster("[contributor j]\nname: Joan\nbyline: {byline}")
-  if gaps.map(gap => gap == :nothing) == [false, true, true, true, false] {
-    expect people.check_printable("love, Joan", "this text", none) == []
-  } else {
-    expect people.check_printable("love, Joan", "this text", none) fails Problem { .. }
-  }
+  is_word = gaps.map(gap => gap == :nothing) == [false, true, true, true, false]
+  expect verdict("name: Joan\nbyline: {byline}", "love, Joan")
+    == if is_word { :clear } else { :refused(2) }
 }
 
 // Option-space types a no-break space on a Mac, where # is Option-3.
@@ -104,12 +115,6 @@ fn written(digits: [Digit], gaps: [Separator]) -> Text {
   List.filled_by(digits.size, at => "{gaps[at].text}{digits[at]}").join("")
 }
 
-fn is_refused(details: Str, text: Str) -> Bool {
-  people = roster("[contributor c]\n{details}")
-  _ = people.check_printable(text, "this text", none) catch _ { return true }
-  false
-}
-
 test "a number's last nine digits are refused, however either is written" (
   digits: [Digit; 9],
   listed: [Separator; 9],
@@ -143,10 +148,10 @@ test "a word of a name is no part just when its owner's byline has that word" {
     ("Sa'd", "Sa'd", "Sadie"),
     ("花子", "花子ちゃん", "花の子"),
   )
-  name = "[contributor c]\nname: {word} Okafor"
+  name = "name: {word} Okafor"
   text = "{word}, {word.replace("'", "")}"
-  expect roster("{name}\nbyline: {with_word}").check_printable(text, "this text", none) == []
-  expect roster("{name}\nbyline: {without}").check_printable(text, "this text", none) != []
+  expect verdict("{name}\nbyline: {with_word}", text) == :clear
+  expect verdict("{name}\nbyline: {without}", text) is :warned(_)
 }
 
 // What a byline may have on each side of a name, and whether that leaves the name a whole word.
@@ -183,12 +188,6 @@ table After    | text: Str   | is_apart: Bool {
   circled      | "ⓐ"         | false
 }
 
-fn parts_found(details: Str, text: Str) -> List<Int> {
-  roster("[contributor c]\n{details}")
-    .check_printable(text, "this text", none)
-    .map(part => part.detail_line)
-}
-
 test "a byline makes a name public only by having it whole, and can always be signed with" {
   (name, before, after) = (each("Don", "अमित", "অমিত"), each(Before.all), each(After.all))
   byline = "The {before.text}{name}{after.text} Show"
@@ -197,8 +196,9 @@ test "a byline makes a name public only by having it whole, and can always be si
 
   expect is_refused(whole, "{byline}, that's {name}") == is_private
   expect is_refused("byline: {byline}\ncontact: @{name}", "love, {name}") == is_private
-  expect parts_found(in_part, "{byline}, that's {name}") == if is_private { [3] } else { [] }
-  expect parts_found(whole, unicode.upper(byline)) == [] and parts_found(in_part, byline) == []
+  expect verdict(in_part, "{byline}, that's {name}")
+    == if is_private { :warned([3]) } else { :clear }
+  expect verdict(whole, unicode.upper(byline)) == :clear and verdict(in_part, byline) == :clear
 }
 
 test "a name of several words is public only with the same words" {
@@ -227,12 +227,8 @@ test "a byline's word that's spelled as in the name doesn't hide the name" {
 test "a byline's longer word may still be another member's name" {
   (sam, jo) = ("byline: Don't Tell Mum\nname: Don", "byline: J\nname: Don")
   (details, line) = each(("{sam}\n[contributor j]\n{jo}", 6), ("{jo}\n[contributor s]\n{sam}", 3))
-  expect parts_found(details, "I don't") fails Problem {
-    message: "this text would print the private detail on line {line}",
-    ..,
-  }
-
-  expect parts_found(details.replace("name: Don", "name: Don Wu"), "I don't") == [line]
+  expect verdict(details, "I don't") == :refused(line)
+  expect verdict(details.replace("name: Don", "name: Don Wu"), "I don't") == :warned([line])
 }
 
 test "accents and optional marks don't stop a byline from having a name" {
@@ -274,12 +270,9 @@ test "each address in a contact is a detail of that line, unless the byline has 
 
   (details, text) = ("byline: Ask {signed.text}\ncontact: {contact}me", "Write to {typed.text}.")
   if listed.has(typed) and typed != signed {
-    expect parts_found(details, text) fails Problem {
-      message: "this text would print the private detail on line 3",
-      ..,
-    }
+    expect verdict(details, text) == :refused(3)
   } else {
-    expect parts_found(details, text) == []
+    expect verdict(details, text) == :clear
   }
 
   expect is_refused(details, "{contact}me")
@@ -320,10 +313,6 @@ test "each styled letter is read as its own plain one, and as no other" {
   })
 
   expect refused == [listed]
-}
-
-fn verdict(details: Str, text: Str) -> List<Int>? {
-  parts_found(details, text) catch _ { none }
 }
 
 test "the style of a byline, a detail or a text changes no refusal or warning" {

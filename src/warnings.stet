@@ -1,6 +1,7 @@
 // Tells the editor which lines have part of a private name, without repeating it.
+import ./privacy/excerpts { Source }
 import ./privacy/search { Match }
-import ./sections { Section, list_name }
+import ./sections { list_name }
 
 pub data Warning { name_line: Int, file: Text, lines: List<Int> }
 
@@ -9,19 +10,15 @@ pub type Findings { by_file: Map<Text, Map<Int, Set<Int>>> }
 
 pub fn Findings.new() -> Findings { Findings { by_file: Map.of_pairs([(list_name, Map())]) } }
 
-// Adds the parts that were found in the value of one of the section's keys.
-pub fn Findings.add_field(edit self, section: Section, key: Str, parts: [Match]) {
+pub fn Findings.add(edit self, source: Source, parts: [Match]) {
   for part in parts {
-    @add(list_name, part.detail_line, section.required(key).line)
+    (file, line): (Str, Int) = match source {
+      :list_line(number) => (list_name, number)
+      :file(name) => (name, part.line)
+    }
+
+    @by_file.get_or_insert(file, Map()).get_or_insert(part.detail_line, Set()).add(line)
   }
-}
-
-pub fn Findings.add_file(edit self, file: Str, parts: [Match]) {
-  for part in parts { @add(file, part.detail_line, part.line) }
-}
-
-fn Findings.add(edit self, file: Str, name_line: Int, line: Int) {
-  @by_file.get_or_insert(file, Map()).get_or_insert(name_line, Set()).add(line)
 }
 
 pub fn Findings.warnings(self) -> List<Warning> {

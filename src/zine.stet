@@ -2,6 +2,7 @@
 import ./contributors { Byline, Roster }
 import ./folding { Flip }
 import ./paper { Points, Sheet }
+import ./privacy/excerpts { Excerpt, if_given }
 import ./sections { Field, Problem, Section }
 import ./warnings { Findings, Warning }
 
@@ -59,10 +60,10 @@ pub fn parse(source: Str, read_text: fn(Field) -> Text fails Problem) -> Issue {
     }
   }
 
+  // What's searched for private details is all the text of the covers and the pieces.
   claim if succeeds {
-    any check_privacy(cover, pieces, _, _, _) returned found {
-      identical(cover, result.zine.cover)
-        and identical(pieces, result.zine.pieces)
+    any check_privacy(searched, _) returned found {
+      excerpts.texts(searched) == printed_texts(result.zine.cover, result.zine.pieces)
         and found == result.warnings
     }
   }
@@ -72,7 +73,7 @@ pub fn parse(source: Str, read_text: fn(Field) -> Text fails Problem) -> Issue {
   settings.allow_only([
     "title", "subtitle", "back", "sheet", "flip", "type-size", "share-pages", "mark-continued",
   ])
-  cover = parse_cover(settings)
+  (cover, cover_excerpts) = parse_cover(settings)
   printing = parse_printing(settings)
   shares_pages = is_yes(settings, "share-pages")
   marks_continued = is_yes(settings, "mark-continued")
@@ -87,8 +88,9 @@ pub fn parse(source: Str, read_text: fn(Field) -> Text fails Problem) -> Issue {
   }
 
   described = parsed[1..].filter(section => section.heading is not ["contributor", _])
-  var pieces = List<Piece>()
+  var pieces = List<Piece>(), printed = cover_excerpts
   for done, section in described {
+    invariant excerpts.texts(printed) == printed_texts(cover, pieces)
     invariant pieces.size == done and every at in 0..done { is_piece_of(described[at], pieces[at]) }
     invariant every at in 0..done {
       if described[at].value_of("by") is some(by) {
@@ -98,71 +100,46 @@ pub fn parse(source: Str, read_text: fn(Field) -> Text fails Problem) -> Issue {
       }
     }
 
-    pieces.push(parse_piece(section, roster, read_text))
+    (piece, piece_excerpts) = parse_piece(section, roster, read_text)
+    pieces.push(piece)
+    printed.append(piece_excerpts)
   }
 
   if pieces.all(piece => piece.role == :filler) {
     fail settings.problem("there's nothing to print; list a [story], a [poem] or a [picture]")
   }
 
-  warnings = check_privacy(cover, pieces, parsed, described, roster)
+  warnings = check_privacy(printed, roster)
   Issue { zine: Zine { cover, printing, pieces, shares_pages, marks_continued }, warnings }
 }
 
+// Refuses the first excerpt that has a private detail, and otherwise warns of each part of a name.
 // This includes fillers and bylines that may not be used, since a small edit could bring one in.
-// `described` has the section of each piece.
-fn check_privacy(
-  cover: Cover,
-  pieces: [Piece],
-  parsed: [Section],
-  described: [Section],
-  roster: Roster,
-) -> List<Warning> {
-  require described.size == pieces.size
-
-  var found = Findings.new()
-  for (key, text) in [
-    ("title", cover.title),
-    ("subtitle", cover.subtitle else ""),
-    ("back", cover.back else ""),
-  ] {
-    found.add_field(parsed[0], key, roster.check_printable(text, "the cover", none))
-  }
-
-  for at, piece in pieces {
-    section = described[at]
-    found.add_field(
-      section,
-      "title",
-      roster.check_printable(piece.title else "", "this title", piece.line),
-    )
-    match piece.body {
-      :story(text) | :poem(text) => {
-        file = section.required("file").value
-        found.add_file(file, roster.check_printable(text, "this text", piece.line, file))
-      }
-      :picture(caption, _) => {
-        parts = roster.check_printable(caption else "", "this caption", piece.line)
-        found.add_field(section, "caption", parts)
-      }
+fn check_privacy(printed: [Excerpt], roster: Roster) -> List<Warning> {
+  var findings = Findings.new()
+  for excerpt in printed {
+    match roster.search(excerpt.text) {
+      :detail(found) => fail excerpt.refusal(found)
+      :name_parts(parts) => findings.add(excerpt.source, parts)
     }
   }
 
-  for section in parsed {
-    if section.optional("byline") is some(byline) {
-      found.add_field(section, "byline", roster.parts_in_byline(byline.value))
-    }
-  }
-
-  found.warnings()
+  findings.add(:file(sections.list_name), roster.name_parts_in_bylines())
+  findings.warnings()
 }
 
-fn parse_cover(settings: Section) -> Cover {
-  Cover {
-    title: settings.required("title").value,
-    subtitle: settings.optional("subtitle")?.value,
-    back: settings.optional("back")?.value,
+fn parse_cover(settings: Section) -> (Cover, List<Excerpt>) {
+  claim if succeeds {
+    is_cover_of(settings, result.0) and excerpts.texts(result.1) == cover_texts(result.0)
   }
+
+  title = settings.required("title")
+  subtitle = settings.optional("subtitle")
+  back = settings.optional("back")
+  printed = excerpts.of_field(title, "the cover")
+    + excerpts.of_field(subtitle, "the cover")
+    + excerpts.of_field(back, "the cover")
+  (Cover { title: title.value, subtitle: subtitle?.value, back: back?.value }, printed)
 }
 
 fn parse_printing(settings: Section) -> Printing {
@@ -209,19 +186,21 @@ fn parse_piece(
   section: Section,
   roster: Roster,
   read_text: fn(Field) -> Text fails Problem,
-) -> Piece {
-  claim if succeeds { is_piece_of(section, result) }
+) -> (Piece, List<Excerpt>) {
+  claim if succeeds { is_piece_of(section, result.0) }
+  claim if succeeds { excerpts.texts(result.1) == piece_texts(result.0) }
   claim if succeeds {
     if section.value_of("by") is some(by) {
-      result.bylines.size == contributors.ids(by).size
-        and every at, id in contributors.ids(by) { roster.byline_of(id) == result.bylines[at].text }
+      result.0.bylines.size == contributors.ids(by).size and every at, id in contributors.ids(by) {
+        roster.byline_of(id) == result.0.bylines[at].text
+      }
     } else {
-      result.bylines.size == 0
+      result.0.bylines.size == 0
     }
   }
 
   // A story or a poem is what was loaded for the section's own `file` line.
-  claim if succeeds and result.body is :story(text) | :poem(text) {
+  claim if succeeds and result.0.body is :story(text) | :poem(text) {
     any load(file, _) returned loaded { loaded == text and section.value_of("file") == file.value }
   }
 
@@ -237,14 +216,35 @@ fn parse_piece(
 
   title = if role == :filler { section.optional("title") } else { section.required("title") }
   bylines = if section.optional("by") is some(by) { roster.credit(by) } else { [] }
-  body: Body = match kind {
-    :story => :story(load(section.required("file"), read_text))
-    :poem => :poem(load(section.required("file"), read_text))
-    :picture => :picture(section.optional("caption")?.value, parse_height(section))
+  line = section.line else panic("a section with a heading has a line")
+  (body, body_excerpts) = parse_body(section, kind, read_text)
+  starts_page = is_yes(section, "new-page")
+  var printed = excerpts.of_field(title, "this title", line)
+  printed.append(body_excerpts)
+  (Piece { line, role, title: title?.value, bylines, body, starts_page }, printed)
+}
+
+fn parse_body(
+  section: Section,
+  kind: Kind,
+  read_text: fn(Field) -> Text fails Problem,
+) -> (Body, List<Excerpt>) {
+  if kind == :picture {
+    caption = section.optional("caption")
+    printed = excerpts.of_field(caption, "this caption", section.line)
+    return (:picture(caption?.value, parse_height(section)), printed)
   }
 
-  line = section.line else panic("a section with a heading has a line")
-  Piece { line, role, title: title?.value, bylines, body, starts_page: is_yes(section, "new-page") }
+  file = section.required("file")
+  text = load(file, read_text)
+  excerpt = Excerpt {
+    text,
+    source: :file(file.value),
+    label: "this text",
+    heading_line: section.line,
+  }
+
+  (if kind == :story { :story(text) } else { :poem(text) }, [excerpt])
 }
 
 // A number that's too large to hold is too tall for any page, and is refused as that later.
@@ -270,6 +270,21 @@ fn load(file: Field, read_text: fn(Field) -> Text fails Problem) -> Text {
 spec fn piece_sections(parsed: [Section]) -> [Section] {
   if parsed.size == 0 { return [] }
   parsed[1..].filter(section => section.heading is not ["contributor", _])
+}
+
+spec fn printed_texts(cover: Cover, pieces: [Piece]) -> [Text] {
+  cover_texts(cover) + pieces.flat_map(piece => piece_texts(piece))
+}
+
+spec fn cover_texts(cover: Cover) -> [Text] {
+  [cover.title] + if_given(cover.subtitle) + if_given(cover.back)
+}
+
+spec fn piece_texts(piece: Piece) -> [Text] {
+  if_given(piece.title) + match piece.body {
+    :story(text) | :poem(text) => [text]
+    :picture(caption, _) => if_given(caption)
+  }
 }
 
 spec fn is_cover_of(settings: Section, cover: Cover) -> Bool {

@@ -93,6 +93,19 @@ test "a private detail is refused wherever it would be printed" {
   expect refusal("{settings}{printed}\n{rest}")?.contains("would print the private detail") == true
 }
 
+test "a refusal names the cover, or gives the piece's heading" {
+  (printed, label, line) = each(
+    ("back: Don\n[picture]\ntitle: T", "the cover", none),
+    ("[picture]\ncaption: Don\ntitle: Don", "this title", 4),
+    ("[picture]\ncaption: Don\ntitle: T", "this caption", 4),
+  )
+  expect parsed("{settings}{printed}\n[contributor d]\nbyline: B\nname: Don") fails Problem {
+    line,
+    message: "{label} would print the private detail on line 9",
+    withheld: none,
+  }
+}
+
 test "a name that's part of its owner's byline may be printed" {
   source = "{settings}[picture]\ntitle: Jo Bell at Pride\n[contributor jo]\nname: Jo Bell\nbyline: "
   expect refusal("{source}Dr Jo Bell") is none
