@@ -34,9 +34,12 @@ expect_text err 'no such file or folder'
 
 # The README's example.
 expect_exit 0 "$PROGRAM" "$(dirname "$0")/../example" print
-expect_text out '12 pages on 3 sheets'
-expect_text out 'page 4 is shared by the pieces at lines 24, 29'
-expect_text out 'page 8 is shared by the pieces at lines 40, 45'
+diff - out <<'END'
+12 pages on 3 sheets
+1 page is blank; a filler could go there
+page 4 is shared by the pieces at lines 24, 29
+page 8 is shared by the pieces at lines 40, 45
+END
 expect_text print/reading-copy.txt 'Things the Rain Knows (continued)'
 expect_text print/folding.txt 'across pages 6 and 7'
 expect_text print/folding.txt '123 mm   40 mm  The Borrowed Hat'
