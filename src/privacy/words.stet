@@ -94,3 +94,7 @@ test "a reader sees fewer words than there are tokens" {
   expect of(Tokens.of("Don‘t, Zo\u{ad}ë™ O'Neill's राजू 花子"))
     == ["don't", "zoe", "tm", "o", "neill", "s", "राजू", "花", "子"]
 }
+
+test "U+2065 parts words, unlike other invisible characters" {
+  expect of(Tokens.of("a\u{2064}b\u{2065}c")) == ["ab", "c"]
+}
